@@ -1,0 +1,83 @@
+// Reporting years, and the periods that they cut the calendar into.
+import json { Json }
+import time { Date }
+
+// A day, counted from 1970. A night has the number of the day on whose evening it begins.
+pub type Day = time.DayNumber
+
+pub const earliest_day = -719_528  // 0000-01-01
+pub const latest_day = 2_932_896   // 9999-12-31
+
+// A reporting year, which includes both of its days. It may be of any length.
+pub data Year { name: Text, first_day: Date, last_day: Date }
+  where not name.is_blank(), "a year needs a name"
+
+pub Year is Json
+
+// A reporting year, or else the time before, between or after the years, which has no name.
+pub data Period { year: Text?, first: Day, last: Day }
+
+pub fn Period.has(self, day: Int) -> Bool { @first <= day <= @last }
+
+pub type BadYears = no_years | backward(Text) | overlapping(Text) | repeated_name(Text)
+
+pub BadYears is Shown {
+  fn text(self) -> Text {
+    match self {
+      :no_years => "at least one reporting year is needed"
+      :backward(name) => "the year {name} ends before it begins"
+      :overlapping(name) => "the year {name} overlaps another"
+      :repeated_name(name) => "two years are named {name}"
+    }
+  }
+}
+
+// Cuts all of time into periods, so that what falls outside the years is accounted for too. The
+// years may come in any order.
+pub fn periods(years: [Year]) -> List<Period> fails BadYears {
+  // No day is in two periods, and none is left out.
+  claim if succeeds { are_apart(result) }
+  claim if succeeds {
+    every day in earliest_day..=latest_day {
+      any period in result { period.has(day) }
+    }
+  }
+
+  if years.is_empty() { fail :no_years }
+
+  var cut = List<Period>(), names = Set<Text>(), next_day = earliest_day
+  for year in years.sorted_by(each_year => each_year.first_day) {
+    invariant earliest_day <= next_day <= latest_day + 1
+    invariant are_apart(cut), every period in cut { period.last < next_day }
+    invariant every day in earliest_day..next_day {
+      any period in cut { period.has(day) }
+    }
+
+    first = year.first_day.day_number()
+    last = year.last_day.day_number()
+    if last < first { fail :backward(year.name) }
+    if names.has(year.name) { fail :repeated_name(year.name) }
+    if first < next_day { fail :overlapping(year.name) }
+
+    if first > next_day {
+      cut.push(Period { year: none, first: next_day, last: first - 1 })
+    }
+
+    cut.push(Period { year: year.name, first, last })
+    names.add(year.name)
+    next_day = last + 1
+  }
+
+  if next_day <= latest_day {
+    cut.push(Period { year: none, first: next_day, last: latest_day })
+  }
+
+  cut
+}
+
+// Each period is over before any later one begins.
+pub spec fn are_apart(cut: [Period]) -> Bool {
+  every j in 0..cut.size {
+    every i in 0..j { cut[i].last < cut[j].first }
+  }
+}
