@@ -1,6 +1,7 @@
-// Short ways to write dates in tests.
+// Short ways to write dates and records in tests.
 import time { Date }
 import ./calendar { Day, Year }
+import ./stays { CheckIn, GapRules, Stay }
 
 pub fn date(text: Str) -> Date { Date.parse(text) else panic("that's a date") }
 
@@ -8,4 +9,25 @@ pub fn day(text: Str) -> Day { date(text).day_number() }
 
 pub fn year(name: Str, first_day: Str, last_day: Str) -> Year {
   Year { name, first_day: date(first_day), last_day: date(last_day) }
+}
+
+pub fn open_stay(move_in: Str, program: Str = "flats") -> Stay {
+  Stay { person: "p1", program, move_in: date(move_in) }
+}
+
+pub fn closed_stay(
+  move_in: Str,
+  move_out: Str,
+  program: Str = "flats",
+  take reason: Text? = none,
+) -> Stay {
+  Stay { person: "p1", program, move_in: date(move_in), move_out: date(move_out), reason }
+}
+
+pub fn seen(on: Str, program: Str = "flats") -> CheckIn {
+  CheckIn { person: "p1", program, date: date(on) }
+}
+
+pub fn usual_gaps() -> GapRules {
+  GapRules { max_nights: 7, by_reason: Map.of_pairs([("hospital", 60), ("eviction", 0)]) }
 }

@@ -1,0 +1,138 @@
+// Stays and check-ins as the charity records them, and how much of each stay they confirm.
+import time { Date }
+import ./calendar { Day }
+
+pub type Id = Text where not it.is_blank(), "can't be blank"
+
+// One person's stay in one program. They were housed on the night of `move_in`, and not on the
+// night of `move_out`. `reason` says why they left.
+pub data Stay {
+  person: Id,
+  program: Id,
+  move_in: Date,
+  move_out: Date? = none,
+  reason: Text? = none,
+}
+  where (move_out else move_in).day_number() >= move_in.day_number(), "move_out is before move_in",
+    reason is none or move_out is not none, "a stay with a reason needs a move_out"
+
+// A day on which a program saw that a person was still housed there.
+pub data CheckIn { person: Id, program: Id, date: Date }
+
+pub type Count = Int where it >= 0
+
+// The most nights that may pass after a stay without breaking the tenancy. It's `max_nights` unless
+// the stay has a reason.
+pub data GapRules { max_nights: Count, by_reason: Map<Text, Count> = Map() }
+
+pub data UnknownReason { person: Text, reason: Text }
+
+pub UnknownReason is Shown {
+  fn text(self) -> Text {
+    "person {@person} left for the reason {@reason}, which has no gap rule"
+  }
+}
+
+// An unknown reason doesn't get the usual gap, or a misspelled "eviction" would be bridged.
+fn GapRules.max_gap_after(self, stay: Stay) -> Count fails UnknownReason {
+  reason = stay.reason else return @max_nights
+  @by_reason.get(reason) else fail UnknownReason { person: stay.person, reason }
+}
+
+// The part of a stay that the records confirm: the nights from `from` up to, but not including,
+// `until`, which is the day of its last evidence. It's open if no move-out is known.
+pub data Stretch { from: Day, until: Day, max_gap: Count, is_open: Bool } where from <= until
+
+pub data Confirmed {
+  stretches: List<Stretch>,
+  unmatched: List<CheckIn>,  // These fell in no stay, so they're evidence of nothing.
+}
+
+// Works out what one person's records confirm, from those that are dated `as_of` or earlier.
+pub fn confirm(stays: [Stay], check_ins: [CheckIn], gaps: GapRules, as_of: Day) -> Confirmed {
+  // Every stretch runs from a move-in to a day on which that stay has evidence.
+  claim if succeeds {
+    every stretch in result.stretches {
+      stretch.until <= as_of and any stay in stays { is_backed(stretch, stay, check_ins) }
+    }
+  }
+
+  // Where stays begin together, the one known to last longest comes last, and gets the check-ins.
+  begun = stays.filter(stay => has_begun(stay, as_of)).sorted_by(stay => {
+    (stay.program[..], stay.move_in.day_number(), left_on(stay, as_of) else Int.min_value())
+  })
+
+  var stretches = List<Stretch>(), unmatched = List<CheckIn>()
+  for at, stay in begun {
+    invariant are_backed(stretches, begun[..at], check_ins, as_of)
+
+    stretches.push(without_check_ins(stay, gaps, as_of))
+  }
+
+  for check_in in check_ins {
+    invariant are_backed(stretches, begun, check_ins, as_of)
+
+    day = check_in.date.day_number()
+    if day > as_of { continue }
+
+    if find_stay(begun, check_in, as_of) is some(at) {
+      if stretches[at].is_open and day > stretches[at].until { stretches[at].until = day }
+    } else {
+      unmatched.push(check_in)
+    }
+  }
+
+  Confirmed { stretches, unmatched }
+}
+
+// The stretch begins with the stay. It ends at the recorded move-out, or if it's open, at the
+// move-in or at a check-in of the same program.
+pub spec fn is_backed(stretch: Stretch, stay: Stay, check_ins: [CheckIn]) -> Bool {
+  stretch.from == stay.move_in.day_number()
+    and if stretch.is_open {
+      stretch.until == stretch.from or any check_in in check_ins {
+        check_in.program == stay.program and check_in.date.day_number() == stretch.until
+      }
+    } else {
+      stay.move_out is some(left) and left.day_number() == stretch.until
+    }
+}
+
+spec fn are_backed(stretches: [Stretch], stays: [Stay], check_ins: [CheckIn], as_of: Day) -> Bool {
+  stretches.size == stays.size and every i, stretch in stretches {
+    stretch.until <= as_of and is_backed(stretch, stays[i], check_ins)
+  }
+}
+
+// A move-out after `as_of` is only a plan, so the stay is still open.
+fn left_on(stay: Stay, as_of: Day) -> Day? {
+  day = (try stay.move_out).day_number()
+  if day <= as_of { day } else { none }
+}
+
+// Someone who left on the day that they came was never housed, so that stay mustn't bridge a gap.
+fn has_begun(stay: Stay, as_of: Day) -> Bool {
+  stay.move_in.day_number() <= as_of and stay.move_out != stay.move_in
+}
+
+fn without_check_ins(stay: Stay, gaps: GapRules, as_of: Day) -> Stretch {
+  from = stay.move_in.day_number()
+  if left_on(stay, as_of) is some(until) {
+    Stretch { from, until, max_gap: gaps.max_gap_after(stay), is_open: false }
+  } else {
+    Stretch { from, until: from, max_gap: gaps.max_nights, is_open: true }
+  }
+}
+
+// A check-in belongs to the latest stay that had begun in its program, unless that one was over. So
+// it can't revive an older stay that nobody closed. `sorted` is in order of program and move-in.
+fn find_stay(sorted: [Stay], check_in: CheckIn, as_of: Day) -> Size? {
+  day = check_in.date.day_number()
+  after = sorted.partition_point(stay => {
+    (stay.program[..], stay.move_in.day_number()) <= (check_in.program[..], day)
+  })
+
+  if after == 0 or sorted[after - 1].program != check_in.program { return none }
+  if left_on(sorted[after - 1], as_of) is some(left) and left < day { return none }
+  after - 1
+}
