@@ -19,6 +19,11 @@ pub data Period { year: Text?, first: Day, last: Day }
 
 pub fn Period.has(self, day: Int) -> Bool { @first <= day <= @last }
 
+// How many of the period's nights are from `from` up to, but not including, `until`.
+pub fn Period.nights_between(self, from: Day, until: Day) -> Int {
+  max(min(until, @last + 1) - max(from, @first), 0)
+}
+
 pub type BadYears = no_years | backward(Text) | overlapping(Text) | repeated_name(Text)
 
 pub BadYears is Shown {

@@ -1,0 +1,63 @@
+// All that the records say about one person.
+import ./calendar { Day, Period }
+import ./nights { are_in_order, housed_between }
+import ./spells { Spell }
+import ./stays { CheckIn, GapRules, Stay, Stretch, is_backed }
+
+pub type History {
+  pub readonly person: Text,
+  pub readonly stretches: List<Stretch>,
+  pub readonly spells: List<Spell>,
+  pub readonly unmatched: List<CheckIn>,
+  presumed: List<Stretch>,  // The stretches, if every open stay had lasted until the cut-off.
+}
+  claim are_in_order(@stretches), are_in_order(@presumed)
+  claim @spells.flat_map(spell => spell.stretches) == @stretches
+
+// `own_stays` and `check_ins` are this person's.
+pub fn History.new(
+  person: Str,
+  own_stays: [Stay],
+  check_ins: [CheckIn],
+  gaps: GapRules,
+  as_of: Day,
+) -> History {
+  // The spells that are judged, and the nights that are counted, rest on these records alone.
+  claim if succeeds {
+    every stretch in result.stretches {
+      stretch.until <= as_of and any stay in own_stays { is_backed(stretch, stay, check_ins) }
+    }
+  }
+
+  confirmed = stays.confirm(own_stays, check_ins, gaps, as_of)
+  stretches = nights.in_order(confirmed.stretches)
+  presumed = stretches.map(stretch => if stretch.is_open {
+    Stretch { ..stretch, until: as_of }
+  } else {
+    stretch
+  })
+
+  History {
+    person,
+    spells: spells.join(stretches),
+    stretches,
+    unmatched: confirmed.unmatched,
+    presumed,
+  }
+}
+
+pub fn History.nights_housed(self, period: Period) -> Int {
+  claim result == housed_between(@stretches, period.first, period.last + 1)
+
+  nights.count(@stretches, period)
+}
+
+// The nights that are inside a spell, but in none of its stays.
+pub fn History.nights_bridged(self, period: Period) -> Int {
+  @spells.sum(spell => period.nights_between(spell.from, spell.until)) - @nights_housed(period)
+}
+
+// The nights that would be added if every open stay were confirmed up to the cut-off.
+pub fn History.nights_unconfirmed(self, period: Period) -> Int {
+  nights.count(@presumed, period) - @nights_housed(period)
+}

@@ -1,0 +1,138 @@
+// The library: make a Ledger from the charity's definitions and records, and ask it for a report.
+pub module
+
+import time { Date }
+import ./calendar
+import ./history { History }
+import ./milestones { Cutoff, reported_in }
+import ./nights { housed_between }
+import ./stays
+
+pub type BadYears = calendar.BadYears
+pub type Period = calendar.Period
+pub type Year = calendar.Year
+pub type Months = milestones.Months
+pub type Outcome = milestones.Outcome
+pub type CheckIn = stays.CheckIn
+pub type Count = stays.Count
+pub type GapRules = stays.GapRules
+pub type Id = stays.Id
+pub type Stay = stays.Stay
+pub type UnknownReason = stays.UnknownReason
+
+pub data Definitions {
+  years: List<Year>,
+  gaps: GapRules,
+  lost_after_days: Count,  // An open stay with no evidence for longer than this is out of contact.
+  milestone_months: List<Months> = [6],
+}
+
+pub type Ledger {
+  periods: List<Period>,
+  milestone_months: List<Months>,
+  cutoff: Cutoff,
+  people: List<History>,
+}
+
+// One period's line of the report.
+pub data Figures {
+  period: Period,
+  people_housed: Int,
+  nights_housed: Int,
+  nights_bridged: Int,
+  nights_unconfirmed: Int,
+  milestones: List<Tally>,
+}
+
+// How many people had each outcome for one milestone.
+pub data Tally { months: Months, reached: Int, fell_short: Int, lost_contact: Int, too_recent: Int }
+
+data Records { stays: List<Stay> = [], check_ins: List<CheckIn> = [] }
+
+// Uses only what's dated `as_of` or earlier. The records may come in any order.
+pub fn Ledger.new(
+  definitions: Definitions,
+  all_stays: [Stay],
+  check_ins: [CheckIn],
+  as_of: Date,
+) -> Ledger fails BadYears | UnknownReason {
+  periods = calendar.periods(definitions.years)
+  cutoff = Cutoff { as_of: as_of.day_number(), lost_after_days: definitions.lost_after_days }
+  var milestone_months = definitions.milestone_months.sorted()
+  milestone_months.dedup()
+
+  var by_person = Map<Text, Records>()
+  for stay in all_stays {
+    by_person.get_or_insert(stay.person, Records {}).stays.push(stay)
+  }
+
+  for check_in in check_ins {
+    by_person.get_or_insert(check_in.person, Records {}).check_ins.push(check_in)
+  }
+
+  var people = List<History>()
+  for person, own in by_person {
+    people.push(History.new(person, own.stays, own.check_ins, definitions.gaps, cutoff.as_of))
+  }
+
+  people.sort_by(each_person => each_person.person[..])
+  Ledger { periods, milestone_months, cutoff, people }
+}
+
+// Has figures for every reporting year in order, and for any time outside them that has some.
+pub fn Ledger.report(self) -> List<Figures> {
+  @periods
+    .map(period => @figures(period))
+    .filter(figures => figures.period.year is not none or not figures.is_empty())
+}
+
+// The check-ins that fell in no stay. They count for nothing, and usually point to a wrong record.
+pub fn Ledger.unmatched_check_ins(self) -> List<CheckIn> {
+  @people.flat_map(
+    person => person.unmatched.sorted_by(check_in => (check_in.date, check_in.program[..]))
+  )
+}
+
+fn Ledger.figures(self, period: Period) -> Figures {
+  claim result.nights_housed
+    == @people.sum(person => housed_between(person.stretches, period.first, period.last + 1))
+
+  Figures {
+    period,
+    people_housed: @people.count(person => person.nights_housed(period) > 0),
+    nights_housed: @people.sum(person => person.nights_housed(period)),
+    nights_bridged: @people.sum(person => person.nights_bridged(period)),
+    nights_unconfirmed: @people.sum(person => person.nights_unconfirmed(period)),
+    milestones: @milestone_months.map(months => @tally(period, months)),
+  }
+}
+
+fn Ledger.tally(self, period: Period, months: Months) -> Tally {
+  // Nobody is counted under two outcomes.
+  claim result.total() <= @people.size
+  claim result.reached == @people.count(
+    person => reported_in(period, person.spells, months, @cutoff)?.outcome == Outcome.reached
+  )
+
+  var tally = Tally { months, reached: 0, fell_short: 0, lost_contact: 0, too_recent: 0 }
+  for person in @people {
+    attempt = reported_in(period, person.spells, months, @cutoff) else continue
+    match attempt.outcome {
+      :reached => tally.reached += 1
+      :fell_short => tally.fell_short += 1
+      :lost_contact => tally.lost_contact += 1
+      :too_recent => tally.too_recent += 1
+    }
+  }
+
+  tally
+}
+
+pub fn Tally.total(self) -> Int { @reached + @fell_short + @lost_contact + @too_recent }
+
+fn Figures.is_empty(self) -> Bool {
+  @nights_housed == 0
+    and @nights_bridged == 0
+    and @nights_unconfirmed == 0
+    and @milestones.all(tally => tally.total() == 0)
+}

@@ -1,0 +1,60 @@
+import ./helpers { closed_stay, date, open_stay, seen, usual_gaps, year }
+
+fn two_years() -> Definitions {
+  Definitions {
+    years: [year("2024", "2024-01-01", "2024-12-31"), year("2025", "2025-01-01", "2025-12-31")],
+    gaps: usual_gaps(),
+    lost_after_days: 90,
+  }
+}
+
+fn ledger_of(all_stays: [Stay], check_ins: [CheckIn] = []) -> Ledger {
+  Ledger(two_years(), all_stays, check_ins, date("2026-02-01"))
+}
+
+test "a spell is cut at the year's end, and its bridged gap adds no nights" {
+  report = ledger_of([
+    closed_stay("2024-12-01", "2024-12-30", "hostel"),
+    closed_stay("2025-01-04", "2025-06-01"),
+  ]).report()
+
+  expect report.map(figures => figures.nights_housed) == [29, 148]
+  expect report.map(figures => figures.nights_bridged) == [2, 3]
+  expect report.map(figures => figures.people_housed) == [1, 1]
+  expect report.map(figures => figures.milestones[0].reached) == [0, 1]
+}
+
+test "two people on one night are two nights, but two programs are one" {
+  stay = closed_stay("2024-02-28", "2024-03-01")
+  report =
+    ledger_of([stay, Stay { ..stay, program: "hostel" }, Stay { ..stay, person: "p2" }]).report()
+  expect report[0].nights_housed == 4 and report[0].people_housed == 2
+}
+
+test "one person's check-in is no evidence for another" {
+  stray = CheckIn { ..seen("2025-08-01"), person: "p2" }
+  ledger = ledger_of([open_stay("2025-01-01")], [stray])
+  expect ledger.report()[1].milestones
+    == [Tally { months: 6, reached: 0, fell_short: 0, lost_contact: 1, too_recent: 0 }]
+  expect ledger.unmatched_check_ins() == [stray]
+}
+
+test "nights since the last check-in are kept apart, even outside the years" {
+  report = ledger_of([open_stay("2025-12-01")], [seen("2025-12-21")]).report()
+  expect report.map(figures => figures.period.year) == ["2024", "2025", none]
+  expect report.map(figures => figures.nights_housed) == [0, 20, 0]
+  expect report.map(figures => figures.nights_unconfirmed) == [0, 11, 31]
+  expect report.map(figures => figures.milestones[0].too_recent) == [0, 1, 0]
+}
+
+test "a milestone that was reached before the first year isn't claimed in it" {
+  report = ledger_of([closed_stay("2023-01-01", "2024-09-01")]).report()
+  expect report.map(figures => figures.period.year) == [none, "2024", "2025"]
+  expect report.map(figures => figures.milestones[0].reached) == [1, 0, 0]
+}
+
+test "each milestone is reported once, shortest first" {
+  definitions = Definitions { ..two_years(), milestone_months: [12, 3, 12] }
+  report = Ledger(definitions, [], [], date("2026-02-01")).report()
+  expect report[0].milestones.map(tally => tally.months) == [3, 12]
+}
