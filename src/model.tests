@@ -1,0 +1,231 @@
+// Compares the library with a slow model that walks through the calendar a day at a time. The model
+// calls none of the library's code. Its days are counted from January 1, 2024.
+import random
+import time { Date }
+import ./helpers { date }
+import ./housed { CheckIn, Definitions, GapRules, Ledger, Outcome, Stay, Year }
+
+const month_lengths = [31, 29, 31, 30, 31, 30, 31, 31, 30, 31, 30, 31]
+const people = ["p1", "p2"]
+const programs = ["flats", "hostel"]
+const usual_gap = 4
+const lost_after = 20
+
+// The years are short, so that spells often cross them, and there's time outside them too.
+const year_spans = [(10, 49), (50, 89), (100, 139)]
+
+table Reason | gap: Int {
+  hospital   | 25
+  eviction   | 0
+}
+
+data Row { person: Text, program: Text, start: Int, end: Int?, reason: Reason? }
+data Visit { person: Text, program: Text, day: Int }
+data World { rows: List<Row>, visits: List<Visit>, as_of: Int }
+
+// What's known of one stay. `last` is the day of its last evidence.
+data Known { start: Int, last: Int, gap: Int, is_open: Bool }
+data Run { start: Int, last: Int, gap: Int, has_open: Bool }
+
+// Days are often multiples of five, so that they tie.
+fn draw_day(edit rng: random.Rng, below: Int) -> Int {
+  day = rng.below(below)
+  if rng.below(2) == 0 { day - day % 5 } else { day }
+}
+
+fn draw_world(seed: u64) -> World {
+  var rng = random.new(seed), rows = List<Row>(), visits = List<Visit>()
+  for _ in 0..rng.below(12) {
+    start = draw_day(edit rng, 150)
+    end: Int? = if rng.below(3) == 0 { none } else { start + draw_day(edit rng, 45) }
+    reason = if end is none { none } else { Reason.all.get(rng.below(4)) }
+    rows.push(Row {
+      person: people[rng.below(2)],
+      program: programs[rng.below(2)],
+      start,
+      end,
+      reason,
+    })
+  }
+
+  for _ in 0..rng.below(12) {
+    day = draw_day(edit rng, 190)
+    visits.push(Visit { person: people[rng.below(2)], program: programs[rng.below(2)], day })
+  }
+
+  World { rows, visits, as_of: 40 + draw_day(edit rng, 150) }
+}
+
+fn known_stays(world: World, person: Str) -> List<Known> {
+  rows = world.rows.filter(
+    row => row.person == person and row.start <= world.as_of and row.end != row.start
+  )
+  rows.map(row => {
+    if row.end is some(end) and end <= world.as_of {
+      return Known {
+        start: row.start,
+        last: end,
+        gap: row.reason?.gap else usual_gap,
+        is_open: false,
+      }
+    }
+
+    var last = row.start
+    for day in row.start..=world.as_of {
+      is_replaced = rows.any(other => {
+        is_closed = other.end is some(end) and end <= world.as_of
+        other.program == row.program and other.start == day and (day > row.start or is_closed)
+      })
+
+      if is_replaced { break }
+      if world.visits.has(Visit { person, program: row.program, day }) { last = day }
+    }
+
+    Known { start: row.start, last, gap: usual_gap, is_open: true }
+  })
+}
+
+fn runs(known: [Known], as_of: Int) -> List<Run> {
+  var found = List<Run>()
+  for day in 0..=as_of {
+    present = known.filter(stay => stay.start <= day <= stay.last)
+    if present.is_empty() { continue }
+
+    is_bridged = found.last() is some(run) and day - run.last <= run.gap
+    if not (is_bridged or present.any(stay => stay.start < day)) {
+      found.push(Run { start: day, last: day, gap: 0, has_open: false })
+    }
+
+    edit current = found[found.size - 1]
+    current.last = day
+    current.gap = present.map(stay => stay.gap).min() else panic("there's a stay")
+    if present.any(stay => stay.is_open) { current.has_open = true }
+  }
+
+  found
+}
+
+fn months_after(day: Int, months: Int) -> Int {
+  var month = 0, into_month = day
+  while into_month >= month_lengths[month] {
+    into_month -= month_lengths[month]
+    month += 1
+  }
+
+  month_lengths[..month + months].sum() + min(into_month, month_lengths[month + months] - 1)
+}
+
+fn outcome(all_runs: [Run], months: Int, first: Int, last: Int, as_of: Int) -> Outcome? {
+  var latest: Outcome? = none
+  for at, run in all_runs {
+    due = months_after(run.start, months)
+    if run.last >= due {
+      return if first <= due <= last { :reached } else { latest }
+    }
+
+    if not (first <= run.last <= last) { continue }
+
+    is_in_contact =
+      all_runs[..at + 1].any(other => other.has_open and as_of - other.last <= lost_after)
+    latest = if is_in_contact {
+      :too_recent
+    } else if run.has_open {
+      :lost_contact
+    } else if as_of - run.last < run.gap {
+      :too_recent
+    } else {
+      :fell_short
+    }
+  }
+
+  latest
+}
+
+fn to_date(day: Int) -> Date {
+  date("2024-01-01").plus_days(day) else panic("that's near 2024")
+}
+
+fn ledger_of(world: World) -> Ledger {
+  definitions = Definitions {
+    years: year_spans.map(((first, last)) => Year {
+      name: "from {first}",
+      first_day: to_date(first),
+      last_day: to_date(last),
+    }),
+    gaps: GapRules {
+      max_nights: usual_gap,
+      by_reason: Map.of(Reason.all, reason => (Text(reason.name), reason.gap)),
+    },
+    lost_after_days: lost_after,
+    milestone_months: [1, 2],
+  }
+
+  stays = world.rows.map(row => Stay {
+    person: row.person,
+    program: row.program,
+    move_in: to_date(row.start),
+    move_out: row.end.map(end => to_date(end)),
+    reason: row.reason.map(reason => Text(reason.name)),
+  })
+
+  check_ins = world.visits.map(visit => CheckIn {
+    person: visit.person,
+    program: visit.program,
+    date: to_date(visit.day),
+  })
+
+  Ledger(definitions, stays, check_ins, to_date(world.as_of))
+}
+
+test "every figure matches the model" (seed: u64) {
+  world = draw_world(seed)
+  years = ledger_of(world).report().filter(figures => figures.period.year is not none)
+  expect years.size == year_spans.size
+
+  for at, (first, last) in year_spans {
+    var housed_people = Set<Text>(), housed_nights = 0, bridged = 0, unconfirmed = 0
+    for person in people {
+      known = known_stays(world, person)
+      own_runs = runs(known, world.as_of)
+      for night in first..=last {
+        if known.any(stay => stay.start <= night < stay.last) {
+          housed_people.add(person)
+          housed_nights += 1
+          continue
+        }
+
+        if own_runs.any(run => run.start <= night < run.last) { bridged += 1 }
+        if known.any(stay => stay.is_open and stay.start <= night < world.as_of) {
+          unconfirmed += 1
+        }
+      }
+    }
+
+    figures = years[at]
+    expect (figures.people_housed, figures.nights_housed) == (housed_people.size, housed_nights)
+    expect (figures.nights_bridged, figures.nights_unconfirmed) == (bridged, unconfirmed)
+    expect figures.milestones.size == 2
+    for tally in figures.milestones {
+      outcomes = people.filter_map(person => {
+        outcome(
+          runs(known_stays(world, person), world.as_of),
+          tally.months,
+          first,
+          last,
+          world.as_of,
+        )
+      })
+
+      expect [tally.reached, tally.fell_short, tally.lost_contact, tally.too_recent][..]
+        == Outcome.all.map(kind => outcomes.count(found => found == kind))
+    }
+  }
+}
+
+test "shuffling or repeating the records changes no figure" (seed: u64) {
+  world = draw_world(seed)
+  var rng = random.new(seed), rows = world.rows + world.rows, visits = world.visits + world.visits
+  rng.shuffle(edit rows)
+  rng.shuffle(edit visits)
+  expect ledger_of(World { rows, visits, as_of: world.as_of }).report() == ledger_of(world).report()
+}
