@@ -27,17 +27,16 @@ data World { rows: List<Row>, visits: List<Visit>, as_of: Int }
 data Known { start: Int, last: Int, gap: Int, is_open: Bool }
 data Run { start: Int, last: Int, gap: Int, has_open: Bool }
 
-// Days are often multiples of five, so that they tie.
-fn draw_day(edit rng: random.Rng, below: Int) -> Int {
-  day = rng.below(below)
-  if rng.below(2) == 0 { day - day % 5 } else { day }
+fn draw_day(edit rng: random.Rng, below: Int, grain: Int) -> Int {
+  rng.below(below) / grain * grain
 }
 
-fn draw_world(seed: u64) -> World {
-  var rng = random.new(seed), rows = List<Row>(), visits = List<Visit>()
+fn draw_world(edit rng: random.Rng) -> World {
+  grain = [1, 2, 5, 10][rng.below(4)]  // With a coarse grain, days often tie.
+  var rows = List<Row>(), visits = List<Visit>()
   for _ in 0..rng.below(12) {
-    start = draw_day(edit rng, 150)
-    end: Int? = if rng.below(3) == 0 { none } else { start + draw_day(edit rng, 45) }
+    start = draw_day(edit rng, 150, grain)
+    end: Int? = if rng.below(3) == 0 { none } else { start + draw_day(edit rng, 45, grain) }
     reason = if end is none { none } else { Reason.all.get(rng.below(4)) }
     rows.push(Row {
       person: people[rng.below(2)],
@@ -49,11 +48,11 @@ fn draw_world(seed: u64) -> World {
   }
 
   for _ in 0..rng.below(12) {
-    day = draw_day(edit rng, 190)
+    day = draw_day(edit rng, 190, grain)
     visits.push(Visit { person: people[rng.below(2)], program: programs[rng.below(2)], day })
   }
 
-  World { rows, visits, as_of: 40 + draw_day(edit rng, 150) }
+  World { rows, visits, as_of: 40 + draw_day(edit rng, 150, grain) }
 }
 
 fn known_stays(world: World, person: Str) -> List<Known> {
@@ -177,8 +176,7 @@ fn ledger_of(world: World) -> Ledger {
   Ledger(definitions, stays, check_ins, to_date(world.as_of))
 }
 
-test "every figure matches the model" (seed: u64) {
-  world = draw_world(seed)
+fn compare_with_model(world: World) {
   years = ledger_of(world).report().filter(figures => figures.period.year is not none)
   expect years.size == year_spans.size
 
@@ -222,9 +220,15 @@ test "every figure matches the model" (seed: u64) {
   }
 }
 
+test "every figure matches the model" (seed: u64) {
+  var rng = random.new(seed)
+  for _ in 0..50 { compare_with_model(draw_world(edit rng)) }
+}
+
 test "shuffling or repeating the records changes no figure" (seed: u64) {
-  world = draw_world(seed)
-  var rng = random.new(seed), rows = world.rows + world.rows, visits = world.visits + world.visits
+  var rng = random.new(seed)
+  world = draw_world(edit rng)
+  var rows = world.rows + world.rows, visits = world.visits + world.visits
   rng.shuffle(edit rows)
   rng.shuffle(edit visits)
   expect ledger_of(World { rows, visits, as_of: world.as_of }).report() == ledger_of(world).report()
