@@ -1,6 +1,7 @@
 // The library: make a Ledger from the charity's definitions and records, and ask it for a report.
 pub module
 
+import json { Json }
 import time { Date }
 import ./calendar
 import ./history { History }
@@ -26,6 +27,8 @@ pub data Definitions {
   lost_after_days: Count,  // An open stay with no evidence for longer than this is out of contact.
   milestone_months: List<Months> = [6],
 }
+
+pub Definitions is Json
 
 pub type Ledger {
   periods: List<Period>,

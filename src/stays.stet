@@ -1,4 +1,6 @@
 // Stays and check-ins as the charity records them, and how much of each stay they confirm.
+import csv { Csv }
+import json { Json }
 import time { Date }
 import ./calendar { Day }
 
@@ -16,14 +18,20 @@ pub data Stay {
   where (move_out else move_in).day_number() >= move_in.day_number(), "move_out is before move_in",
     reason is none or move_out is not none, "a stay with a reason needs a move_out"
 
+pub Stay is Csv
+
 // A day on which a program saw that a person was still housed there.
 pub data CheckIn { person: Id, program: Id, date: Date }
+
+pub CheckIn is Csv
 
 pub type Count = Int where it >= 0
 
 // The most nights that may pass after a stay without breaking the tenancy. It's `max_nights` unless
 // the stay has a reason.
 pub data GapRules { max_nights: Count, by_reason: Map<Text, Count> = Map() }
+
+pub GapRules is Json
 
 pub data UnknownReason { person: Text, reason: Text }
 
