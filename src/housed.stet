@@ -82,6 +82,8 @@ pub fn Ledger.new(
   Ledger { periods, milestone_months, cutoff, people }
 }
 
+pub fn Ledger.as_of(self) -> Date { Date.from_day_number(@cutoff.as_of) }
+
 // Has figures for every reporting year in order, and for any time outside them that has some.
 pub fn Ledger.report(self) -> List<Figures> {
   @periods

@@ -1,0 +1,70 @@
+// These tests run the real main on a simulated machine that has the files in example/.
+import server/scenarios { CommandResult, run_command, write_file }
+
+const definitions_file: [u8] = embed "../example/definitions.json"
+const stays_file: [u8] = embed "../example/stays.csv"
+const check_ins_file: [u8] = embed "../example/check-ins.csv"
+const report_file: [u8] = embed "../example/report.txt"
+
+const arguments = "definitions.json stays.csv check-ins.csv --as-of 2026-04-01"
+
+fn with_example(scene: fn()) {
+  scenarios.run(main, autostart: false, () => {
+    write_file("definitions.json", definitions_file)
+    write_file("stays.csv", stays_file)
+    write_file("check-ins.csv", check_ins_file)
+    scene()
+  })
+}
+
+test "the example's report" with scenarios {
+  with_example(() => {
+    expect run_command(arguments) == CommandResult { stdout: report_file.utf8_lossy() }
+  })
+}
+
+test "time outside the years is named by its dates" with scenarios {
+  with_example(() => {
+    write_file(
+      "definitions.json",
+      definitions_file.replace("2024-04-01", "2024-07-01").replace("2025-03-31", "2024-12-31"),
+    )
+    report = run_command(arguments.replace("2026-04-01", "2026-05-01")).stdout
+    expect report.contains(
+      each("\n(up to 2024-06-30) ", "\n(2025-01-01 to 2025-03-31) ", "\n(from 2026-04-01) ")
+    )
+  })
+}
+
+test "bad input names its file, and gives no figures" with scenarios {
+  (file, text, problem) = each(
+    (
+      "check-ins.csv",
+      "person,program,date\na17,flats,1/2/25",
+      "date: must be a date, such as 2026-01-02, on line 2",
+    ),
+    (
+      "stays.csv",
+      stays_file.utf8_lossy().replace("eviction", "evicted"),
+      "person c08 left for the reason evicted, which has no gap rule",
+    ),
+    (
+      "definitions.json",
+      definitions_file.utf8_lossy().replace("2025-03-31", "2025-04-01"),
+      "the year 2025/26 overlaps another",
+    ),
+  )
+  with_example(() => {
+    write_file(file, text)
+    expect run_command(arguments)
+      == CommandResult { exit_code: 1, stderr: "housed: {file}: {problem}\n" }
+  })
+}
+
+test "a missing file or date exits with 2" with scenarios {
+  with_example(() => {
+    expect run_command(arguments.replace("stays.csv", "x"))
+      == CommandResult { exit_code: 2, stderr: "housed: \"x\": no such file or folder\n" }
+    expect run_command("definitions.json stays.csv check-ins.csv").exit_code == 2
+  })
+}
