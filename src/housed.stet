@@ -1,6 +1,8 @@
 // The library: make a Ledger from the charity's definitions and records, and ask it for a report.
 pub module
 
+part trail
+
 import json { Json }
 import time { Date }
 import ./calendar

@@ -58,3 +58,26 @@ test "each milestone is reported once, shortest first" {
   report = Ledger(definitions, [], [], date("2026-02-01")).report()
   expect report[0].milestones.map(tally => tally.months) == [3, 12]
 }
+
+test "a spell has a part in each year where it has a night, or else where it began" {
+  parts =
+    ledger_of([closed_stay("2023-12-30", "2025-01-01"), open_stay("2025-06-01")]).spell_parts()
+  expect parts.map(piece => "{piece.spell_start}: {piece.from} {piece.until} {piece.nights_housed}")
+    == [
+      "2023-12-30: 2023-12-30 2024-01-01 2",
+      "2023-12-30: 2024-01-01 2025-01-01 366",
+      "2025-06-01: 2025-06-01 2025-06-01 0",
+    ]
+}
+
+test "records may run to both ends of the calendar" {
+  all_stays = [
+    closed_stay("0000-01-01", "9999-12-31"),
+    Stay { ..open_stay("9999-12-31"), person: "p2" },
+  ]
+  ledger = Ledger(two_years(), all_stays, [], date("9999-12-31"))
+  expect ledger.report().sum(figures => figures.nights_housed) == 3_652_424
+  expect ledger.spell_parts().size == 5
+  expect ledger.findings().map(row => (row.outcome, row.milestone_date))
+    == [(:reached, date("0000-07-01")), (:too_recent, none)]
+}

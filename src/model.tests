@@ -233,3 +233,26 @@ test "shuffling or repeating the records changes no figure" (seed: u64) {
   rng.shuffle(edit visits)
   expect ledger_of(World { rows, visits, as_of: world.as_of }).report() == ledger_of(world).report()
 }
+
+test "the audit trail adds up to the report, and claims nothing twice or early" (seed: u64) {
+  var rng = random.new(seed)
+  world = draw_world(edit rng)
+  ledger = ledger_of(world)
+  for figures in ledger.report() {
+    parts = ledger.spell_parts().filter(piece => piece.period == figures.period)
+    expect parts.sum(piece => piece.nights_housed) == figures.nights_housed
+    expect parts.sum(piece => piece.nights_bridged) == figures.nights_bridged
+    for tally in figures.milestones {
+      found =
+        ledger.findings().filter(row => row.period == figures.period and row.months == tally.months)
+      expect [tally.reached, tally.fell_short, tally.lost_contact, tally.too_recent][..]
+        == Outcome.all.map(kind => found.count(row => row.outcome == kind))
+    }
+  }
+
+  claims = ledger.findings().filter(row => row.outcome is :reached)
+  for row in claims {
+    expect claims.count(other => other.person == row.person and other.months == row.months) == 1
+    expect row.milestone_date is some(due) and due <= row.last_evidence <= to_date(world.as_of)
+  }
+}
