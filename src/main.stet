@@ -9,17 +9,21 @@ import ./output
 
 // Counts nights housed and tenancies sustained, for each reporting year.
 data Options {
-  definitions: cli.File,  // the years, milestones and gap rules, as JSON
-  stays: cli.File,        // CSV with the columns person, program, move_in, move_out and reason
-  check_ins: cli.File,    // CSV with the columns person, program and date
-  as_of: Date,            // the last day that the records are complete for
+  definitions: cli.File,    // the years, milestones and gap rules, as JSON
+  stays: cli.File,          // CSV with the columns person, program, move_in, move_out and reason
+  check_ins: cli.File,      // CSV with the columns person, program and date
+  as_of: Date,              // the last day that the records are complete for
+  show: Listing = :report,  // what to print
 }
+
+type Listing = report | spells | outcomes | unmatched
 
 Options is cli.Cli {
   definitions as "DEFINITIONS"
   stays as "STAYS"
   check_ins as "CHECK_INS"
   as_of as "--as-of DATE"
+  show as "--show"
 }
 
 data BadFile { name: Text, problem: Text }
@@ -48,9 +52,14 @@ fn main() -> u8 {
     }
   }
 
-  io.write_stdout(output.report(ledger)) catch e {
-    return io.report(3, "housed: output was lost: {e}")
+  text = match options.show {
+    :report => output.report(ledger)
+    :spells => output.spells(ledger)
+    :outcomes => output.outcomes(ledger)
+    :unmatched => output.unmatched(ledger)
   }
+
+  io.write_stdout(text) catch e { return io.report(3, "housed: output was lost: {e}") }
 
   0
 }

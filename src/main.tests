@@ -68,3 +68,28 @@ test "a missing file or date exits with 2" with scenarios {
     expect run_command("definitions.json stays.csv check-ins.csv").exit_code == 2
   })
 }
+
+test "the example's audit trail" with scenarios {
+  with_example(() => {
+    expect run_command("{arguments} --show spells").stdout.lines()[..4] == [
+      "person,year,spell_start,from,until,nights_housed,nights_bridged",
+      "a17,2024/25,2024-05-01,2024-05-01,2025-04-01,335,0",
+      "a17,2025/26,2024-05-01,2025-04-01,2026-04-01,365,0",
+      "b42,2024/25,2025-01-10,2025-01-10,2025-04-01,69,12",
+    ]
+    expect run_command("{arguments} --show outcomes").stdout.lines()[..3] == [
+      "person,year,months,outcome,spell_start,milestone_date,last_evidence",
+      "a17,2024/25,6,reached,2024-05-01,2024-11-01,2026-04-01",
+      "c08,2024/25,6,fell_short,2024-11-18,2025-05-18,2025-01-05",
+    ]
+    expect run_command("{arguments} --show unmatched").stdout
+      == "person,program,date\nc08,rooms,2025-02-01\n"
+  })
+}
+
+test "an id can't run as a formula" with scenarios {
+  with_example(() => {
+    write_file("check-ins.csv", "person,program,date\n=1+1,flats,2025-01-01\n")
+    expect run_command("{arguments} --show unmatched").stdout.contains("'=1+1")
+  })
+}
