@@ -1,0 +1,65 @@
+#!/bin/sh
+# Runs the built program, $PROGRAM, on far more records than a charity has: 200,000 people, and one
+# more with 84,000 separate spells, which would show up any work that grows with their square.
+set -eu
+
+cat > definitions.json <<'JSON'
+{
+  "years": [
+    { "name": "2024", "first_day": "2024-01-01", "last_day": "2024-12-31" },
+    { "name": "2025", "first_day": "2025-01-01", "last_day": "2025-12-31" }
+  ],
+  "milestone_months": [6],
+  "gaps": { "max_nights": 7, "by_reason": { "eviction": 0 } },
+  "lost_after_days": 90
+}
+JSON
+
+awk 'BEGIN {
+  stays = "stays.csv"
+  seen = "check-ins.csv"
+  print "person,program,move_in,move_out,reason" > stays
+  print "person,program,date" > seen
+
+  # Each has 28 nights in 2024 and a gap of 3, and then 304 nights and 61 unconfirmed in 2025.
+  for (person = 0; person < 200000; person++) {
+    print "p" person ",hostel,2024-12-01,2024-12-20," > stays
+    print "p" person ",rooms,2024-12-10,2024-12-29," > stays
+    print "p" person ",flats,2025-01-01,," > stays
+    for (month = 3; month <= 11; month += 2) printf "p%d,flats,2025-%02d-01\n", person, month > seen
+  }
+
+  # This one is evicted after a single night, 7 times a month for 1,000 years.
+  for (year = 1026; year <= 2025; year++) for (month = 1; month <= 12; month++) {
+    for (day = 1; day <= 13; day += 2) {
+      start = sprintf("%d-%02d-%02d", year, month, day)
+      printf "often,shelter,%s,%d-%02d-%02d,eviction\n", start, year, month, day + 1 > stays
+      print "often,shelter," start > seen
+    }
+  }
+}'
+
+show() { "$PROGRAM" definitions.json stays.csv check-ins.csv --as-of 2026-01-01 --show "$1" > "$1"; }
+
+expect_row() {
+  tr -s ' ' < report | grep -qxF "$1" || { echo "expected the row '$1' in:"; cat report; exit 1; }
+}
+
+expect_lines() {
+  [ "$(wc -l < "$1")" -eq "$2" ] || { echo "expected $2 lines of $1, not $(wc -l < "$1")"; exit 1; }
+}
+
+show report
+expect_row '2024 200,001 5,600,084 600,000 0'
+expect_row '2025 200,001 60,800,084 0 12,200,000'
+expect_row '2024 6 0 1 0 0'
+expect_row '2025 6 200,000 1 0 0'
+
+show spells
+expect_lines spells 484001
+
+show outcomes
+expect_lines outcomes 200004
+
+show unmatched
+expect_lines unmatched 1
