@@ -23,3 +23,22 @@ The spec leaves these open. Each has the answer that the program gives today.
 5. Nobody is said to have fallen short while their spell has an open stay, or could still be bridged.
 6. In each year, a person has at most one outcome for each milestone.
 7. The same records give the same figures, in whatever order they come.
+
+## Other rules
+- A check-in belongs to the person's latest stay that had begun in that program. If there's none, or
+  that stay was over, it's unmatched. So it never revives an older stay that nobody closed.
+- If an open and a closed stay begin on one day in one program, the closed one gets the check-ins.
+- A stay whose move-out is after the cut-off is open, and its reason isn't looked at.
+- A stay that ends on the day it began is ignored. It bridges nothing, and isn't evidence.
+- The stay that ended last sets the gap that may follow. If several ended together, the strictest does.
+  After an open stay, the gap is `max_nights` from its last evidence.
+- A spell is also too recent while an earlier spell has an open stay that's still in contact, since the
+  next check-in could join the two.
+- If a month is too short for a milestone's day, its last day is used: August 31 gives February 28 or 29.
+- Unconfirmed nights run to the cut-off even if contact is lost, and a bridged night may be one too.
+- Years may be of any length and in any order, but can't overlap or share a name. Time before, between
+  or after them has rows of its own, in parentheses, if anything falls there.
+- Ids and reasons are compared exactly, apart from spaces around a CSV cell. Every column has to be
+  there, and extra ones are ignored. One bad row refuses the whole run.
+- In the CSV listings, `until` is the day after the last night, and a cell that a spreadsheet could run
+  as a formula gets a `'` before it.
