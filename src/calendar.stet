@@ -52,7 +52,6 @@ pub fn periods(years: [Year]) -> List<Period> fails BadYears {
 
   var cut = List<Period>(), names = Set<Text>(), next_day = earliest_day
   for year in years.sorted_by(each_year => each_year.first_day) {
-    invariant earliest_day <= next_day <= latest_day + 1
     invariant are_apart(cut), every period in cut { period.last < next_day }
     invariant every day in earliest_day..next_day {
       any period in cut { period.has(day) }

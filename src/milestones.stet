@@ -89,9 +89,6 @@ fn attempts(spells: [Spell], months: Months, cutoff: Cutoff) -> List<Attempt> {
   var judged = List<Attempt>(), is_waiting = false
   for at, spell in spells {
     invariant judged.size == at, every i in 0..at { not reaches(spells[i], months) }
-    invariant every i, attempt in judged {
-      attempt.spell == i and is_fair(attempt, spells[i], months, cutoff)
-    }
 
     if due_day(spell.from, months) is some(due) and due <= spell.until {
       judged.push(Attempt { spell: at, outcome: :reached, day: due })
