@@ -3,7 +3,10 @@
 import random
 import time { Date }
 import ./helpers { date }
-import ./housed { CheckIn, Definitions, GapRules, Ledger, Months, Outcome, Stay, Year }
+import ./housed {
+  CheckIn, Definitions, Figures, Finding, GapRules, Ledger, Months, Outcome, Period, SpellPart,
+  Stay, Tally, Year,
+}
 
 const month_lengths = [31, 28, 31, 30, 31, 30, 31, 31, 30, 31, 30, 31]
 const people = ["p1", "p2"]
@@ -29,6 +32,10 @@ data World {
 // What's known of one stay. `last` is the day of its last evidence.
 data Known { start: Int, last: Int, gap: Int, is_open: Bool }
 data Run { start: Int, last: Int, gap: Int, has_open: Bool }
+data Person { name: Text, known: List<Known>, runs: List<Run> }
+
+// A period, and those of its days on which anything can have happened.
+data Span { period: Period, first: Int, last: Int }
 
 fn draw_day(edit rng: random.Rng, below: Int, grain: Int) -> Int {
   rng.below(below) / grain * grain
@@ -90,10 +97,14 @@ fn draw_world(edit rng: random.Rng) -> World {
   }
 }
 
-fn known_stays(world: World, person: Str) -> List<Known> {
-  rows = world.rows.filter(
+fn real_rows(world: World, person: Str) -> List<Row> {
+  world.rows.filter(
     row => row.person == person and row.start <= world.as_of and row.end != row.start
   )
+}
+
+fn known_stays(world: World, person: Str) -> List<Known> {
+  rows = real_rows(world, person)
   rows.map(row => {
     if row.end is some(end) and end <= world.as_of {
       return Known {
@@ -117,6 +128,32 @@ fn known_stays(world: World, person: Str) -> List<Known> {
 
     Known { start: row.start, last, gap: world.usual_gap, is_open: true }
   })
+}
+
+// Follows how long each program has a place for each person, and lists the visits that find none.
+fn unmatched(world: World) -> List<CheckIn> {
+  var strays = List<CheckIn>()
+  for person in people {
+    rows = real_rows(world, person)
+    var has_place_until = List.filled(programs.size, -1)
+    for day in world.begins..=world.as_of {
+      for at, program in programs {
+        arrivals = rows.filter(row => row.program == program and row.start == day)
+        if not arrivals.is_empty() {
+          ends = arrivals.filter_map(row => row.end).filter(end => end <= world.as_of)
+          has_place_until[at] = ends.max() else world.as_of
+        }
+
+        for visit in world.visits {
+          if visit == Visit { person, program, day } and day > has_place_until[at] {
+            strays.push(CheckIn { person, program, date: to_date(day) })
+          }
+        }
+      }
+    }
+  }
+
+  strays
 }
 
 fn runs(world: World, known: [Known]) -> List<Run> {
@@ -156,20 +193,21 @@ fn months_after(day: Int, months: Int) -> Int {
   due + min(into_month, month_length(month + months) - 1)
 }
 
-fn outcome(world: World, all_runs: [Run], months: Int, first: Int, last: Int) -> Outcome? {
-  var latest: Outcome? = none
+// The run that a span reports for one milestone, and how it fared.
+fn outcome(world: World, all_runs: [Run], months: Int, span: Span) -> (Run, Outcome)? {
+  var latest: (Run, Outcome)? = none
   for at, run in all_runs {
     due = months_after(run.start, months)
     if run.last >= due {
-      return if first <= due <= last { :reached } else { latest }
+      return if span.first <= due <= span.last { (run, :reached) } else { latest }
     }
 
-    if not (first <= run.last <= last) { continue }
+    if not (span.first <= run.last <= span.last) { continue }
 
     is_in_contact = all_runs[..at + 1].any(
       other => other.has_open and world.as_of - other.last <= world.lost_after
     )
-    latest = if is_in_contact {
+    kind: Outcome = if is_in_contact {
       :too_recent
     } else if run.has_open {
       :lost_contact
@@ -178,9 +216,125 @@ fn outcome(world: World, all_runs: [Run], months: Int, first: Int, last: Int) ->
     } else {
       :fell_short
     }
+
+    latest = (run, kind)
   }
 
   latest
+}
+
+// Labels each day with its year, if it has one, and starts a new span wherever the label changes.
+fn spans(world: World) -> List<Span> {
+  last_day = world.year_spans.map(((_, last)) => last).max() else panic("there's a year")
+  var found = List<Span>()
+  for day in world.begins - 1..=max(world.as_of, last_day + 1) {
+    year = world.year_spans
+      .first_where(((first, last)) => first <= day <= last)
+      .map(((first, _)) => "from {first}")
+    number = to_date(day).day_number()
+    if not (found.last() is some(span) and span.period.year == year) {
+      found.push(Span {
+        period: Period { year, first: number, last: number },
+        first: day,
+        last: day,
+      })
+    }
+
+    found[found.size - 1].last = day
+    found[found.size - 1].period.last = number
+  }
+
+  found[0].period.first = date("0000-01-01").day_number()
+  found[found.size - 1].period.last = date("9999-12-31").day_number()
+  found
+}
+
+fn Person.is_housed(self, night: Int) -> Bool {
+  @known.any(stay => stay.start <= night < stay.last)
+}
+
+fn milestones(world: World) -> List<Months> {
+  Set.of(world.milestones).keys().sorted().map(months => Months(months))
+}
+
+fn findings(world: World, everyone: [Person], span: Span, months: Months) -> List<Finding> {
+  everyone.filter_map(person => {
+    (run, kind) = try outcome(world, person.runs, months, span)
+    Finding {
+      person: person.name,
+      period: span.period,
+      months,
+      outcome: kind,
+      spell_start: to_date(run.start),
+      milestone_date: to_date(months_after(run.start, months)),
+      last_evidence: to_date(run.last),
+    }
+  })
+}
+
+fn spell_part(person: Person, run: Run, span: Span) -> SpellPart? {
+  var nights = List<Int>()
+  for night in run.start..run.last {
+    if span.first <= night <= span.last { nights.push(night) }
+  }
+
+  if nights.is_empty() and not (span.first <= run.start <= span.last) { return none }
+
+  SpellPart {
+    person: person.name,
+    period: span.period,
+    spell_start: to_date(run.start),
+    from: to_date(nights.first() else run.start),
+    until: to_date(nights.last().map(night => night + 1) else run.start),
+    nights_housed: nights.count(night => person.is_housed(night)),
+    nights_bridged: nights.count(night => not person.is_housed(night)),
+  }
+}
+
+// It's none for a span that's outside the years, and has nothing in it.
+fn figures(world: World, everyone: [Person], span: Span) -> Figures? {
+  var housed_people = Set<Text>(), nights_housed = 0, nights_bridged = 0, nights_unconfirmed = 0
+  for person in everyone {
+    for night in span.first..=span.last {
+      if person.is_housed(night) {
+        housed_people.add(person.name)
+        nights_housed += 1
+        continue
+      }
+
+      if person.runs.any(run => run.start <= night < run.last) { nights_bridged += 1 }
+      if person.known.any(stay => stay.is_open and stay.start <= night < world.as_of) {
+        nights_unconfirmed += 1
+      }
+    }
+  }
+
+  var tallies = List<Tally>(), outcomes = 0
+  for months in milestones(world) {
+    found = findings(world, everyone, span, months)
+    outcomes += found.size
+    tallies.push(Tally {
+      months,
+      reached: found.count(row => row.outcome is :reached),
+      fell_short: found.count(row => row.outcome is :fell_short),
+      lost_contact: found.count(row => row.outcome is :lost_contact),
+      too_recent: found.count(row => row.outcome is :too_recent),
+    })
+  }
+
+  if span.period.year is none
+      and nights_housed + nights_bridged + nights_unconfirmed + outcomes == 0 {
+    return none
+  }
+
+  Figures {
+    period: span.period,
+    people_housed: housed_people.size,
+    nights_housed,
+    nights_bridged,
+    nights_unconfirmed,
+    milestones: tallies,
+  }
 }
 
 fn to_date(day: Int) -> Date {
@@ -220,56 +374,43 @@ fn ledger_of(world: World) -> Ledger {
 }
 
 fn compare_with_model(world: World) {
-  years = ledger_of(world).report().filter(figures => figures.period.year is not none)
-  expect years.size == world.year_spans.size
+  ledger = ledger_of(world)
+  all_spans = spans(world)
+  everyone = people.map(name => {
+    known = known_stays(world, name)
+    Person { name, runs: runs(world, known), known }
+  })
 
-  for at, (first, last) in world.year_spans.sorted() {
-    var housed_people = Set<Text>(), housed_nights = 0, bridged = 0, unconfirmed = 0
-    for person in people {
-      known = known_stays(world, person)
-      own_runs = runs(world, known)
-      for night in first..=last {
-        if known.any(stay => stay.start <= night < stay.last) {
-          housed_people.add(person)
-          housed_nights += 1
-          continue
-        }
+  expect ledger.as_of() == to_date(world.as_of)
+  expect ledger.report() == all_spans.filter_map(span => figures(world, everyone, span))
+  expect ledger.unmatched_check_ins() == unmatched(world)
+  expect ledger.spell_parts() == everyone.flat_map(person => {
+    person.runs.flat_map(run => all_spans.filter_map(span => spell_part(person, run, span)))
+  })
 
-        if own_runs.any(run => run.start <= night < run.last) { bridged += 1 }
-        if known.any(stay => stay.is_open and stay.start <= night < world.as_of) {
-          unconfirmed += 1
-        }
-      }
-    }
-
-    figures = years[at]
-    expect (figures.people_housed, figures.nights_housed) == (housed_people.size, housed_nights)
-    expect (figures.nights_bridged, figures.nights_unconfirmed) == (bridged, unconfirmed)
-    expect figures.milestones.map(tally => Int(tally.months))
-      == Set.of(world.milestones).keys().sorted()
-    for tally in figures.milestones {
-      outcomes = people.filter_map(person => {
-        outcome(world, runs(world, known_stays(world, person)), tally.months, first, last)
-      })
-
-      expect [tally.reached, tally.fell_short, tally.lost_contact, tally.too_recent][..]
-        == Outcome.all.map(kind => outcomes.count(found => found == kind))
-    }
-  }
+  expect ledger.findings() == all_spans.flat_map(span => {
+    milestones(world).flat_map(months => findings(world, everyone, span, months))
+  })
 }
 
-test "every figure matches the model" (seed: u64) {
+test "every figure, and every row of the audit trail, matches the model" (seed: u64) {
   var rng = random.new(seed)
   for _ in 0..50 { compare_with_model(draw_world(edit rng)) }
 }
 
-test "shuffling or repeating the records changes no figure" (seed: u64) {
+test "shuffling or repeating the records changes no figure, spell or finding" (seed: u64) {
   var rng = random.new(seed)
-  world = draw_world(edit rng)
-  var rows = world.rows + world.rows, visits = world.visits + world.visits
-  rng.shuffle(edit rows)
-  rng.shuffle(edit visits)
-  expect ledger_of(World { ..world, rows, visits }).report() == ledger_of(world).report()
+  for _ in 0..20 {
+    world = draw_world(edit rng)
+    var rows = world.rows + world.rows, visits = world.visits + world.visits
+    rng.shuffle(edit rows)
+    rng.shuffle(edit visits)
+    ledger = ledger_of(world)
+    shuffled = ledger_of(World { ..world, rows, visits })
+    expect shuffled.report() == ledger.report()
+    expect shuffled.spell_parts() == ledger.spell_parts()
+    expect shuffled.findings() == ledger.findings()
+  }
 }
 
 test "the audit trail adds up to the report, and claims nothing twice or early" (seed: u64) {
