@@ -31,3 +31,9 @@ test "years that would count a day twice, or can't be told apart, are refused" {
   expect periods([year("A", "2025-04-01", "2025-03-31")]) fails :backward("A")
   expect periods([]) fails :no_years
 }
+
+test "a refusal says which year is wrong, and how" {
+  expect "{BadYears.no_years}" == "at least one reporting year is needed"
+  expect "{BadYears.backward("A")}" == "the year A ends before it begins"
+  expect "{BadYears.repeated_name("A")}" == "two years are named A"
+}

@@ -1,0 +1,47 @@
+import ./helpers { closed_stay, date, open_stay, seen, usual_gaps, year }
+import ./housed { CheckIn, Definitions, Stay }
+
+fn ledger_of(stays: [Stay], check_ins: [CheckIn] = [], as_of: Str = "2026-01-01") -> Ledger {
+  definitions = Definitions {
+    years: [year("2025", "2025-01-01", "2025-12-31")],
+    gaps: usual_gaps(),
+    lost_after_days: 90,
+  }
+
+  Ledger(definitions, stays, check_ins, date(as_of))
+}
+
+fn for_people(count: Size, prefix: Str, stay: Stay) -> List<Stay> {
+  List.filled_by(count, number => Stay { ..stay, person: "{prefix}{number}" })
+}
+
+// No two figures are equal, so one that's printed under the wrong heading is noticed.
+test "each figure is under its own heading" {
+  stays = for_people(1, "reached", closed_stay("2025-01-01", "2025-03-01"))
+    + for_people(1, "reached", closed_stay("2025-03-08", "2025-12-01"))
+    + for_people(2, "short", closed_stay("2025-01-01", "2025-01-11"))
+    + for_people(4, "lost", open_stay("2025-01-01"))
+    + for_people(5, "recent", open_stay("2025-12-22"))
+  expect report(ledger_of(stays)).lines() == [
+    "As of 2026-01-01",
+    "",
+    "Year  People housed  Nights housed  Nights bridged  Nights unconfirmed",
+    "2025              3            347               7               1,510",
+    "",
+    "Year  Months  Reached  Fell short  Lost contact  Too recent",
+    "2025       6        1           2             4           5",
+  ]
+}
+
+test "every unmatched check-in is counted and listed, in order of date" {
+  ledger = ledger_of([], [seen("2025-03-01"), seen("2025-02-01", "rooms"), seen("2025-03-01")])
+  expect report(ledger).ends_with("\nCheck-ins that fell in no stay, and weren't used: 3\n")
+  expect unmatched(ledger).lines()[1..]
+    == ["p1,rooms,2025-02-01", "p1,flats,2025-03-01", "p1,flats,2025-03-01"]
+}
+
+// The writer for spreadsheets quotes this whole row, which changes nothing for a reader.
+test "a milestone's date is left empty if it's past the end of the calendar" {
+  expect outcomes(ledger_of([open_stay("9999-12-01")], as_of: "9999-12-31")).lines()[1..]
+    == [`"p1","(from 2026-01-01)","6","too_recent","9999-12-01","","9999-12-01"`]
+}
