@@ -1,8 +1,9 @@
 // All that the records say about one person.
 import ./calendar { Day, Period }
+import ./evidence { are_confirmed, has_unknown_reason, is_unmatched }
 import ./nights { are_in_order, housed_between }
 import ./spells { Spell }
-import ./stays { CheckIn, GapRules, Stay, Stretch, is_backed }
+import ./stays { CheckIn, GapRules, Stay, Stretch }
 
 pub type History {
   pub readonly person: Text,
@@ -24,10 +25,14 @@ pub fn History.new(
 ) -> History {
   // The spells that are judged, and the nights that are counted, rest on these records alone.
   claim if succeeds {
-    every stretch in result.stretches {
-      stretch.until <= as_of and any stay in own_stays { is_backed(stretch, stay, check_ins) }
-    }
+    are_confirmed(result.stretches, own_stays, check_ins, gaps, as_of)
   }
+
+  claim if succeeds {
+    result.unmatched == check_ins.filter(check_in => is_unmatched(check_in, own_stays, as_of))
+  }
+
+  claim fails == has_unknown_reason(own_stays, gaps, as_of)
 
   confirmed = stays.confirm(own_stays, check_ins, gaps, as_of)
   stretches = nights.in_order(confirmed.stretches)

@@ -1,8 +1,14 @@
 // Stays and check-ins as the charity records them, and how much of each stay they confirm.
+part lemmas/stays
+
 import csv { Csv }
 import json { Json }
 import time { Date }
 import ./calendar { Day }
+import ./evidence {
+  are_confirmed, falls_in, has_unknown_reason, is_all_of, is_backed, is_closed, is_counted,
+  is_stretch_of, is_unmatched,
+}
 
 pub type Id = Text where not it.is_blank(), "can't be blank"
 
@@ -58,31 +64,44 @@ pub data Confirmed {
 
 // Works out what one person's records confirm, from those that are dated `as_of` or earlier.
 pub fn confirm(stays: [Stay], check_ins: [CheckIn], gaps: GapRules, as_of: Day) -> Confirmed {
-  // Every stretch runs from a move-in to a day on which that stay has evidence.
+  claim fails == has_unknown_reason(stays, gaps, as_of)
   claim if succeeds {
-    every stretch in result.stretches {
-      stretch.until <= as_of and any stay in stays { is_backed(stretch, stay, check_ins) }
-    }
+    are_confirmed(result.stretches, stays, check_ins, gaps, as_of)
   }
 
-  // Where stays begin together, the one known to last longest comes last, and gets the check-ins.
-  begun = stays.filter(stay => has_begun(stay, as_of)).sorted_by(stay => {
-    (stay.program[..], stay.move_in.day_number(), left_on(stay, as_of) else Int.min_value())
-  })
+  claim if succeeds {
+    result.unmatched == check_ins.filter(check_in => is_unmatched(check_in, stays, as_of))
+  }
 
+  begun = in_sequence(stays, as_of)
   var stretches = List<Stretch>(), unmatched = List<CheckIn>()
   for at, stay in begun {
-    invariant are_backed(stretches, begun[..at], check_ins, as_of)
+    invariant stretches.size == at
+    invariant every i, stretch in stretches {
+      is_backed(stretch, begun[i], stays, check_ins, gaps, as_of)
+    }
 
     stretches.push(without_check_ins(stay, gaps, as_of))
   }
 
-  for check_in in check_ins {
-    invariant are_backed(stretches, begun, check_ins, as_of)
+  for done, check_in in check_ins {
+    invariant stretches.size == begun.size
+    invariant every i, stretch in stretches {
+      is_backed(stretch, begun[i], stays, check_ins, gaps, as_of)
+    }
+
+    invariant every earlier in check_ins[..done] {
+      if earlier.date.day_number() <= as_of and find_stay(begun, earlier, as_of) is some(i) {
+        i < stretches.size and earlier.date.day_number() <= stretches[i].until
+      }
+    }
+
+    invariant unmatched == check_ins[..done].filter(earlier => is_unmatched(earlier, stays, as_of))
 
     day = check_in.date.day_number()
     if day > as_of { continue }
 
+    proof finds_its_stay(begun, stays, check_in, as_of)
     if find_stay(begun, check_in, as_of) is some(at) {
       if stretches[at].is_open and day > stretches[at].until { stretches[at].until = day }
     } else {
@@ -90,26 +109,18 @@ pub fn confirm(stays: [Stay], check_ins: [CheckIn], gaps: GapRules, as_of: Day) 
     }
   }
 
+  proof no_stay_is_cut_short(stretches, begun, stays, check_ins, gaps, as_of)
   Confirmed { stretches, unmatched }
 }
 
-// The stretch begins with the stay. It ends at the recorded move-out, or if it's open, at the
-// move-in or at a check-in of the same program.
-pub spec fn is_backed(stretch: Stretch, stay: Stay, check_ins: [CheckIn]) -> Bool {
-  stretch.from == stay.move_in.day_number()
-    and if stretch.is_open {
-      stretch.until == stretch.from or any check_in in check_ins {
-        check_in.program == stay.program and check_in.date.day_number() == stretch.until
-      }
-    } else {
-      stay.move_out is some(left) and left.day_number() == stretch.until
-    }
-}
+// The stays that had begun, in order of program and move-in. Where stays begin together, the one
+// known to last longest comes last, and gets the check-ins.
+fn in_sequence(stays: [Stay], as_of: Day) -> List<Stay> {
+  claim is_sequence_of(result, stays, as_of)
 
-spec fn are_backed(stretches: [Stretch], stays: [Stay], check_ins: [CheckIn], as_of: Day) -> Bool {
-  stretches.size == stays.size and every i, stretch in stretches {
-    stretch.until <= as_of and is_backed(stretch, stays[i], check_ins)
-  }
+  stays.filter(stay => has_begun(stay, as_of)).sorted_by(stay => {
+    (stay.program[..], stay.move_in.day_number(), left_on(stay, as_of) else Int.min_value())
+  })
 }
 
 // A move-out after `as_of` is only a plan, so the stay is still open.

@@ -1,0 +1,114 @@
+// What one person's records mean, for claims to use. None of it is run. It mustn't call the code in
+// stays.stet that it judges, or one slip would change both.
+import ./calendar { Day }
+import ./stays { CheckIn, GapRules, Stay, Stretch }
+
+// The stretches are what the records confirm: none is made up, and no stay is left out or cut
+// short. Where an open stay was recorded twice, one stretch is enough for both.
+pub spec fn are_confirmed(
+  stretches: [Stretch],
+  stays: [Stay],
+  check_ins: [CheckIn],
+  gaps: GapRules,
+  as_of: Day,
+) -> Bool {
+  (every stretch in stretches {
+    any stay in stays { is_backed(stretch, stay, stays, check_ins, gaps, as_of) }
+  })
+    and every stay in stays {
+      if is_counted(stay, as_of) {
+        any stretch in stretches { is_all_of(stretch, stay, stays, check_ins, gaps, as_of) }
+      }
+    }
+}
+
+// The stretch is this stay's, and ends on a day when the stay has evidence.
+pub spec fn is_backed(
+  stretch: Stretch,
+  stay: Stay,
+  stays: [Stay],
+  check_ins: [CheckIn],
+  gaps: GapRules,
+  as_of: Day,
+) -> Bool {
+  is_stretch_of(stretch, stay, gaps, as_of)
+    and (not stretch.is_open or stretch.until == stretch.from or any check_in in check_ins {
+      falls_in(check_in, stay, stays, as_of) and check_in.date.day_number() == stretch.until
+    })
+}
+
+// The stretch is this stay's, and goes on to the last of its check-ins.
+pub spec fn is_all_of(
+  stretch: Stretch,
+  stay: Stay,
+  stays: [Stay],
+  check_ins: [CheckIn],
+  gaps: GapRules,
+  as_of: Day,
+) -> Bool {
+  is_stretch_of(stretch, stay, gaps, as_of) and every check_in in check_ins {
+    if falls_in(check_in, stay, stays, as_of) { check_in.date.day_number() <= stretch.until }
+  }
+}
+
+// All that a stay settles about its stretch, which is everything but where an open one ends.
+pub spec fn is_stretch_of(stretch: Stretch, stay: Stay, gaps: GapRules, as_of: Day) -> Bool {
+  is_counted(stay, as_of)
+    and stretch.from == stay.move_in.day_number()
+    and stretch.until <= as_of
+    and stretch.is_open == not is_closed(stay, as_of)
+    and (stretch.is_open or stay.move_out?.day_number() == stretch.until)
+    and gap_after(stay, gaps, as_of) == stretch.max_gap
+}
+
+// The stay had begun by the cut-off, and didn't end on the day that it began.
+pub spec fn is_counted(stay: Stay, as_of: Day) -> Bool {
+  stay.move_in.day_number() <= as_of and stay.move_out != stay.move_in
+}
+
+pub spec fn is_closed(stay: Stay, as_of: Day) -> Bool {
+  stay.move_out is some(left) and left.day_number() <= as_of
+}
+
+// It's none if the stay ended for a reason that has no rule.
+pub spec fn gap_after(stay: Stay, gaps: GapRules, as_of: Day) -> Int? {
+  if is_closed(stay, as_of) and stay.reason is some(reason) {
+    if gaps.by_reason.get(reason) is some(limit) { limit } else { none }
+  } else {
+    gaps.max_nights
+  }
+}
+
+pub spec fn has_unknown_reason(stays: [Stay], gaps: GapRules, as_of: Day) -> Bool {
+  any stay in stays {
+    is_counted(stay, as_of) and gap_after(stay, gaps, as_of) is none
+  }
+}
+
+// On the check-in's day, the stay had begun in that program, and was neither over nor replaced.
+pub spec fn falls_in(check_in: CheckIn, stay: Stay, stays: [Stay], as_of: Day) -> Bool {
+  day = check_in.date.day_number()
+  is_counted(stay, as_of)
+    and stay.program == check_in.program
+    and stay.move_in.day_number() <= day <= as_of
+    and not (stay.move_out is some(left) and left.day_number() < day)
+    and every other in stays { not replaces(other, stay, day, as_of) }
+}
+
+// A stay gives way to a later one in its program, and if it's open, to a closed one that began with
+// it.
+pub spec fn replaces(other: Stay, stay: Stay, day: Int, as_of: Day) -> Bool {
+  began = other.move_in.day_number()
+  is_counted(other, as_of)
+    and other.program == stay.program
+    and began <= day
+    and (began > stay.move_in.day_number()
+      or (began == stay.move_in.day_number()
+        and is_closed(other, as_of)
+        and not is_closed(stay, as_of)))
+}
+
+pub spec fn is_unmatched(check_in: CheckIn, stays: [Stay], as_of: Day) -> Bool {
+  check_in.date.day_number() <= as_of
+    and every stay in stays { not falls_in(check_in, stay, stays, as_of) }
+}

@@ -1,0 +1,98 @@
+// Why `confirm` gives each check-in to the right stay.
+part of stays
+
+// `sorted` has just the stays that count, in the order that `find_stay` needs.
+spec fn is_sequence_of(sorted: [Stay], stays: [Stay], as_of: Day) -> Bool {
+  (every stay in sorted { is_counted(stay, as_of) and stays.has(stay) })
+    and (every stay in stays {
+      if is_counted(stay, as_of) { sorted.has(stay) }
+    })
+    and every j in 0..sorted.size {
+      every i in 0..j { may_precede(sorted[i], sorted[j], as_of) }
+    }
+}
+
+spec fn may_precede(a: Stay, b: Stay, as_of: Day) -> Bool {
+  if a.program != b.program { return a.program < b.program }
+  if a.move_in.day_number() != b.move_in.day_number() {
+    return a.move_in.day_number() < b.move_in.day_number()
+  }
+
+  (left_on(a, as_of) else Int.min_value()) <= (left_on(b, as_of) else Int.min_value())
+}
+
+// The binary search finds a stay that the check-in falls in, if there is one.
+proof fn finds_its_stay(sorted: [Stay], stays: [Stay], check_in: CheckIn, as_of: Day) {
+  require is_sequence_of(sorted, stays, as_of), check_in.date.day_number() <= as_of
+  claim if find_stay(sorted, check_in, as_of) is some(at) {
+    at < sorted.size and falls_in(check_in, sorted[at], stays, as_of)
+  } else {
+    is_unmatched(check_in, stays, as_of)
+  }
+}
+
+proof fn no_stay_is_cut_short(
+  stretches: [Stretch],
+  sorted: [Stay],
+  stays: [Stay],
+  check_ins: [CheckIn],
+  gaps: GapRules,
+  as_of: Day,
+) {
+  require is_sequence_of(sorted, stays, as_of), stretches.size == sorted.size
+  require every i, stretch in stretches {
+    is_backed(stretch, sorted[i], stays, check_ins, gaps, as_of)
+  }
+
+  require every earlier in check_ins {
+    if earlier.date.day_number() <= as_of and find_stay(sorted, earlier, as_of) is some(i) {
+      i < stretches.size and earlier.date.day_number() <= stretches[i].until
+    }
+  }
+
+  claim are_confirmed(stretches, stays, check_ins, gaps, as_of)
+
+  prove every stay in stays {
+    if is_counted(stay, as_of) {
+      any stretch in stretches { is_all_of(stretch, stay, stays, check_ins, gaps, as_of) }
+    }
+  } by {
+    if not is_closed(stay, as_of)
+        and check_ins.first_where(check_in => falls_in(check_in, stay, stays, as_of))
+          is some(first) {
+      copies_share_check_ins(sorted, stays, stay, first, first, as_of)
+      if find_stay(sorted, first, as_of) is some(at) {
+        prove every other in check_ins {
+          if falls_in(other, stay, stays, as_of) { other.date.day_number() <= stretches[at].until }
+        } by {
+          copies_share_check_ins(sorted, stays, stay, first, other, as_of)
+        }
+
+        prove is_all_of(stretches[at], stay, stays, check_ins, gaps, as_of)
+      }
+    } else if sorted.find(stay) is some(at) {
+      prove is_all_of(stretches[at], stay, stays, check_ins, gaps, as_of)
+    }
+  }
+}
+
+// If an open stay was recorded twice, all of its check-ins go to the same copy.
+proof fn copies_share_check_ins(
+  sorted: [Stay],
+  stays: [Stay],
+  stay: Stay,
+  one: CheckIn,
+  other: CheckIn,
+  as_of: Day,
+) {
+  require is_sequence_of(sorted, stays, as_of), stays.has(stay), not is_closed(stay, as_of)
+  require falls_in(one, stay, stays, as_of), falls_in(other, stay, stays, as_of)
+  claim find_stay(sorted, one, as_of) is some(at)
+    and at < sorted.size
+    and not is_closed(sorted[at], as_of)
+    and sorted[at].move_in.day_number() == stay.move_in.day_number()
+  claim find_stay(sorted, one, as_of) == find_stay(sorted, other, as_of)
+
+  finds_its_stay(sorted, stays, one, as_of)
+  finds_its_stay(sorted, stays, other, as_of)
+}
