@@ -2,7 +2,7 @@
 import ./calendar { Day, Period }
 import ./evidence { are_confirmed, has_unknown_reason, is_unmatched }
 import ./nights { are_in_order, housed_between }
-import ./spells { Spell }
+import ./spells { Spell, are_parted }
 import ./stays { CheckIn, GapRules, Stay, Stretch }
 
 pub type History {
@@ -14,6 +14,7 @@ pub type History {
 }
   claim are_in_order(@stretches), are_in_order(@presumed)
   claim @spells.flat_map(spell => spell.stretches) == @stretches
+  claim are_parted(@spells)
 
 // `own_stays` and `check_ins` are this person's.
 pub fn History.new(

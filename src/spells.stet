@@ -27,6 +27,26 @@ pub type Spell {
   // one.
   claim every night in @from..@until { is_housed_or_bridged(@stretches, night) }
 
+  // Nor does a generous limit outlive a later stay: a gap is within the limit of each stay that
+  // ended as it began.
+  claim every earlier in @stretches {
+    every later in @stretches {
+      if is_gap(@stretches, earlier.until, later.from) {
+        later.from - earlier.until <= earlier.max_gap
+      }
+    }
+  }
+
+// There's at least one night from `from` to `until`, and no stay has evidence in between.
+spec fn is_gap(stretches: [Stretch], from: Int, until: Int) -> Bool {
+  from < until and every stretch in stretches { stretch.until <= from or stretch.from >= until }
+}
+
+// A spell is broken only by a gap that's longer than its rule allows.
+pub spec fn are_parted(spells: [Spell]) -> Bool {
+  every i in 1..spells.size { spells[i].from - spells[i - 1].until > spells[i - 1].max_gap }
+}
+
 pub spec fn is_housed_or_bridged(stretches: [Stretch], night: Int) -> Bool {
   any stretch in stretches { stretch.from <= night < stretch.until + stretch.max_gap }
 }
@@ -39,17 +59,12 @@ pub fn join(stretches: [Stretch]) -> List<Spell> {
 
   // Each stay is in exactly one spell.
   claim result.flat_map(spell => spell.stretches) == stretches
-
-  // A spell is broken only by a gap that's longer than its rule allows.
-  claim every i in 1..result.size { result[i].from - result[i - 1].until > result[i - 1].max_gap }
+  claim are_parted(result)
 
   var spells = List<Spell>()
   for at, stretch in stretches {
     invariant spells.flat_map(spell => spell.stretches) == stretches[..at]
-    invariant every i in 1..spells.size {
-      spells[i].from - spells[i - 1].until > spells[i - 1].max_gap
-    }
-
+    invariant are_parted(spells)
     invariant if at < stretches.size and spells.size > 0 {
       every earlier in spells[spells.size - 1].stretches { earlier.from <= stretches[at].from }
     }
