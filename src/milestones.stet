@@ -19,7 +19,19 @@ pub data Attempt { spell: Size, outcome: Outcome, day: Day }
 // The same day of the month, or the last day of a month that's too short to have it. It's none if
 // that's after the year 9999.
 pub fn due_day(start: Day, months: Months) -> Day? {
+  spec began = Date.from_day_number(start)
+  claim (result is none) == (began.year * 12 + began.month + months > 9999 * 12 + 12)
+  claim if result is some(due) { is_months_after(Date.from_day_number(due), began, months) }
+
+  // However the months fall, nobody reaches a milestone in less than four weeks for each.
+  claim if result is some(due) { due - start >= 28 * months }
+
   Date.from_day_number(start).plus_months(months)?.day_number()
+}
+
+spec fn is_months_after(due: Date, began: Date, months: Int) -> Bool {
+  (due.year - began.year) * 12 + due.month - began.month == months
+    and due.day == min(began.day, time.month_length(due.year, due.month))
 }
 
 // Returns the one attempt that a period reports for this person, which is their latest in it.
@@ -49,6 +61,24 @@ pub fn reported_in(period: Period, spells: [Spell], months: Months, cutoff: Cuto
       and not reaches(spells[attempt.spell], months)
   }
 
+  // Nobody has lost contact unless they have an open stay, and have been silent for too long.
+  claim if result is some(attempt) and attempt.outcome is :lost_contact {
+    (any stretch in spells[attempt.spell].stretches { stretch.is_open })
+      and every stretch in spells[attempt.spell].stretches {
+        cutoff.as_of - stretch.until > cutoff.lost_after_days
+      }
+  }
+
+  // Nobody is left out, and the outcome is that of their latest spell in the period.
+  claim if result is some(attempt) {
+    is_reported(period, spells, attempt.spell, months)
+      and attempt.outcome == outcome_of(spells, attempt.spell, months, cutoff)
+  }
+
+  claim every at in 0..spells.size {
+    if is_reported(period, spells, at, months) { result is some(attempt) and attempt.spell >= at }
+  }
+
   attempts(spells, months, cutoff).last_where(attempt => period.has(attempt.day))
 }
 
@@ -74,12 +104,36 @@ pub spec fn is_first_to_reach(spells: [Spell], at: Int, months: Months) -> Bool 
     and every i in 0..at { not reaches(spells[i], months) }
 }
 
+// The spell's outcome falls in this period, and no earlier spell had reached the milestone.
+spec fn is_reported(period: Period, spells: [Spell], at: Int, months: Months) -> Bool {
+  0 <= at < spells.size
+    and period.has(day_reported(spells[at], months))
+    and every i in 0..at { not reaches(spells[i], months) }
+}
+
+spec fn day_reported(spell: Spell, months: Months) -> Day {
+  min(due_day(spell.from, months) else spell.until, spell.until)
+}
+
+spec fn outcome_of(spells: [Spell], at: Int, months: Months, cutoff: Cutoff) -> Outcome {
+  if reaches(spells[at], months) { return :reached }
+  if any i in 0..at + 1 { is_unfinished(spells[i], cutoff) } { return :too_recent }
+  if spells[at].has_open_stay { :lost_contact } else { :fell_short }
+}
+
+spec fn is_unfinished(spell: Spell, cutoff: Cutoff) -> Bool {
+  silence = cutoff.as_of - spell.until
+  if spell.has_open_stay { silence <= cutoff.lost_after_days } else { silence < spell.max_gap }
+}
+
 // Judges each spell in turn, up to the first that reaches the milestone.
 fn attempts(spells: [Spell], months: Months, cutoff: Cutoff) -> List<Attempt> {
   claim result.size <= spells.size
   claim result.size == spells.size or (result.size > 0 and reaches(spells[result.size - 1], months))
   claim every at, attempt in result {
-    attempt.spell == at and is_fair(attempt, spells[at], months, cutoff)
+    attempt.spell == at
+      and attempt.day == day_reported(spells[at], months)
+      and attempt.outcome == outcome_of(spells, at, months, cutoff)
   }
 
   claim every at in 0..result.size - 1 { not reaches(spells[at], months) }
@@ -89,6 +143,7 @@ fn attempts(spells: [Spell], months: Months, cutoff: Cutoff) -> List<Attempt> {
   var judged = List<Attempt>(), is_waiting = false
   for at, spell in spells {
     invariant judged.size == at, every i in 0..at { not reaches(spells[i], months) }
+    invariant is_waiting == any i in 0..at { is_unfinished(spells[i], cutoff) }
 
     if due_day(spell.from, months) is some(due) and due <= spell.until {
       judged.push(Attempt { spell: at, outcome: :reached, day: due })
@@ -104,15 +159,6 @@ fn attempts(spells: [Spell], months: Months, cutoff: Cutoff) -> List<Attempt> {
   }
 
   judged
-}
-
-spec fn is_fair(attempt: Attempt, spell: Spell, months: Months, cutoff: Cutoff) -> Bool {
-  match attempt.outcome {
-    :reached => reaches(spell, months) and due_day(spell.from, months) == attempt.day
-    :fell_short =>
-      not (reaches(spell, months) or spell.has_open_stay or spell.bridges_to(cutoff.as_of + 1))
-    :lost_contact | :too_recent => not reaches(spell, months)
-  }
 }
 
 fn may_go_on(spell: Spell, cutoff: Cutoff) -> Bool {
