@@ -40,21 +40,39 @@ pub BadYears is Shown {
 // Cuts all of time into periods, so that what falls outside the years is accounted for too. The
 // years may come in any order.
 pub fn periods(years: [Year]) -> List<Period> fails BadYears {
-  // No day is in two periods, and none is left out.
-  claim if succeeds { are_apart(result) }
-  claim if succeeds {
-    every day in earliest_day..=latest_day {
-      any period in result { period.has(day) }
-    }
-  }
+  claim if succeeds { is_calendar(result) and has_just(result, years) }
+
+  // Years that make sense are never refused.
+  claim succeeds == are_valid(years)
 
   if years.is_empty() { fail :no_years }
 
   var cut = List<Period>(), names = Set<Text>(), next_day = earliest_day
-  for year in years.sorted_by(each_year => each_year.first_day) {
+  proof permutation_all_pairs(years.sorted_by(each_year => each_year.first_day), years, can_coexist)
+  sorted = years.sorted_by(each_year => each_year.first_day)
+  for at, year in sorted {
     invariant are_apart(cut), every period in cut { period.last < next_day }
     invariant every day in earliest_day..next_day {
       any period in cut { period.has(day) }
+    }
+
+    invariant has_just(cut, sorted[..at])
+    invariant every name: Text {
+      names.has(name) == any done in sorted[..at] { done.name == name }
+    }
+
+    invariant next_day
+      == if at == 0 { earliest_day } else { sorted[at - 1].last_day.day_number() + 1 }
+    invariant every i in 0..at {
+      sorted[i].first_day.day_number() <= sorted[i].last_day.day_number() < next_day
+    }
+
+    invariant every j in 0..at {
+      every i in 0..j { can_coexist(sorted[i], sorted[j]) }
+    }
+
+    proof if at > 0 {
+      time.epoch_day_is_monotonic(year.first_day, sorted[at - 1].first_day)
     }
 
     first = year.first_day.day_number()
@@ -84,4 +102,41 @@ pub spec fn are_apart(cut: [Period]) -> Bool {
   every j in 0..cut.size {
     every i in 0..j { cut[i].last < cut[j].first }
   }
+}
+
+// No day is in two periods, and none is left out.
+pub spec fn is_calendar(cut: [Period]) -> Bool {
+  are_apart(cut) and every day in earliest_day..=latest_day {
+    any period in cut { period.has(day) }
+  }
+}
+
+// The periods that have names are these years, with the same dates.
+pub spec fn has_just(cut: [Period], years: [Year]) -> Bool {
+  (every year in years {
+    any period in cut { is_year(period, year) }
+  })
+    and every period in cut {
+      period.year is none or any year in years { is_year(period, year) }
+    }
+}
+
+spec fn is_year(period: Period, year: Year) -> Bool {
+  period.year == year.name
+    and period.first == year.first_day.day_number()
+    and period.last == year.last_day.day_number()
+}
+
+pub spec fn are_valid(years: [Year]) -> Bool {
+  years.size > 0
+    and (every year in years { year.first_day.day_number() <= year.last_day.day_number() })
+    and every j in 0..years.size {
+      every i in 0..j { can_coexist(years[i], years[j]) }
+    }
+}
+
+spec fn can_coexist(a: Year, b: Year) -> Bool {
+  a.name != b.name
+    and (a.last_day.day_number() < b.first_day.day_number()
+      or b.last_day.day_number() < a.first_day.day_number())
 }
