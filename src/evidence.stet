@@ -1,10 +1,18 @@
-// What one person's records mean, for claims to use. None of it is run. It mustn't call the code in
+// What the records mean, for claims to use. None of it is run. It mustn't call the code in
 // stays.stet that it judges, or one slip would change both.
 import ./calendar { Day }
 import ./stays { CheckIn, GapRules, Stay, Stretch }
 
-// The stretches are what the records confirm: none is made up, and no stay is left out or cut
-// short. Where an open stay was recorded twice, one stretch is enough for both.
+pub spec fn stays_of(person: Str, stays: [Stay]) -> [Stay] {
+  stays.filter(stay => stay.person == person)
+}
+
+pub spec fn check_ins_of(person: Str, check_ins: [CheckIn]) -> [CheckIn] {
+  check_ins.filter(check_in => check_in.person == person)
+}
+
+// The stretches are what one person's records confirm: none is made up, and no stay is left out or
+// cut short. Where an open stay was recorded twice, one stretch is enough for both.
 pub spec fn are_confirmed(
   stretches: [Stretch],
   stays: [Stay],

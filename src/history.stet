@@ -26,11 +26,7 @@ pub fn History.new(
 ) -> History {
   // The spells that are judged, and the nights that are counted, rest on these records alone.
   claim if succeeds {
-    are_confirmed(result.stretches, own_stays, check_ins, gaps, as_of)
-  }
-
-  claim if succeeds {
-    result.unmatched == check_ins.filter(check_in => is_unmatched(check_in, own_stays, as_of))
+    result.person == person and result.rests_on(own_stays, check_ins, gaps, as_of)
   }
 
   claim fails == has_unknown_reason(own_stays, gaps, as_of)
@@ -50,6 +46,19 @@ pub fn History.new(
     unmatched: confirmed.unmatched,
     presumed,
   }
+}
+
+pub spec fn History.rests_on(
+  self,
+  own_stays: [Stay],
+  check_ins: [CheckIn],
+  gaps: GapRules,
+  as_of: Day,
+) -> Bool {
+  opaque
+
+  are_confirmed(@stretches, own_stays, check_ins, gaps, as_of)
+    and @unmatched == check_ins.filter(check_in => is_unmatched(check_in, own_stays, as_of))
 }
 
 pub fn History.nights_housed(self, period: Period) -> Int {

@@ -5,7 +5,8 @@ part trail
 
 import json { Json }
 import time { Date }
-import ./calendar
+import ./calendar { are_valid, has_just, is_calendar }
+import ./evidence { check_ins_of, has_unknown_reason, stays_of }
 import ./history { History }
 import ./milestones { Cutoff, reported_in }
 import ./nights { housed_between }
@@ -38,6 +39,12 @@ pub type Ledger {
   cutoff: Cutoff,
   people: List<History>,
 }
+  // Each day is in one period, and no person or milestone is listed twice.
+  claim is_calendar(@periods)
+  claim every j in 0..@people.size {
+    every i in 0..j { @people[i].person < @people[j].person }
+  }
+  claim every i in 1..@milestone_months.size { @milestone_months[i - 1] < @milestone_months[i] }
 
 // One period's line of the report.
 pub data Figures {
@@ -61,20 +68,44 @@ pub fn Ledger.new(
   check_ins: [CheckIn],
   as_of: Date,
 ) -> Ledger fails BadYears | UnknownReason {
+  // Each person's history rests on all of their own records, and on nobody else's.
+  claim if succeeds {
+    every history in result.people {
+      history.rests_on(
+        stays_of(history.person, all_stays),
+        check_ins_of(history.person, check_ins),
+        definitions.gaps,
+        as_of.day_number(),
+      )
+    }
+  }
+
+  // Nobody is left out.
+  claim if succeeds {
+    (every stay in all_stays { result.lists(stay.person) })
+      and every check_in in check_ins { result.lists(check_in.person) }
+  }
+
+  // It's judged by the definitions that were given.
+  claim if succeeds {
+    has_just(result.periods, definitions.years)
+      and result.cutoff.as_of == as_of.day_number()
+      and result.cutoff.lost_after_days == definitions.lost_after_days
+      and every months: Months {
+        result.milestone_months.has(months) == definitions.milestone_months.has(months)
+      }
+  }
+
+  claim succeeds
+    == (are_valid(definitions.years)
+      and not has_unknown_reason(all_stays, definitions.gaps, as_of.day_number()))
+
   periods = calendar.periods(definitions.years)
   cutoff = Cutoff { as_of: as_of.day_number(), lost_after_days: definitions.lost_after_days }
   var milestone_months = definitions.milestone_months.sorted()
   milestone_months.dedup()
 
-  var by_person = Map<Text, Records>()
-  for stay in all_stays {
-    by_person.get_or_insert(stay.person, Records {}).stays.push(stay)
-  }
-
-  for check_in in check_ins {
-    by_person.get_or_insert(check_in.person, Records {}).check_ins.push(check_in)
-  }
-
+  by_person = group(all_stays, check_ins)
   var people = List<History>()
   for person, own in by_person {
     people.push(History.new(person, own.stays, own.check_ins, definitions.gaps, cutoff.as_of))
@@ -82,6 +113,44 @@ pub fn Ledger.new(
 
   people.sort_by(each_person => each_person.person[..])
   Ledger { periods, milestone_months, cutoff, people }
+}
+
+spec fn Ledger.lists(self, person: Str) -> Bool {
+  any history in @people { history.person == person }
+}
+
+fn group(all_stays: [Stay], check_ins: [CheckIn]) -> Map<Text, Records> {
+  claim every person, own in result {
+    own.stays == stays_of(person, all_stays) and own.check_ins == check_ins_of(person, check_ins)
+  }
+
+  claim every stay in all_stays { result.has(stay.person) }
+  claim every check_in in check_ins { result.has(check_in.person) }
+
+  var by_person = Map<Text, Records>()
+  for at, stay in all_stays {
+    invariant every person, own in by_person {
+      own.stays == stays_of(person, all_stays[..at]) and own.check_ins.is_empty()
+    }
+
+    invariant every done in all_stays[..at] { by_person.has(done.person) }
+
+    by_person.get_or_insert(stay.person, Records {}).stays.push(stay)
+  }
+
+  for at, check_in in check_ins {
+    invariant every person, own in by_person {
+      own.stays == stays_of(person, all_stays)
+        and own.check_ins == check_ins_of(person, check_ins[..at])
+    }
+
+    invariant every stay in all_stays { by_person.has(stay.person) }
+    invariant every done in check_ins[..at] { by_person.has(done.person) }
+
+    by_person.get_or_insert(check_in.person, Records {}).check_ins.push(check_in)
+  }
+
+  by_person
 }
 
 pub fn Ledger.as_of(self) -> Date { Date.from_day_number(@cutoff.as_of) }
