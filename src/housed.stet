@@ -1,7 +1,7 @@
 // The library: make a Ledger from the charity's definitions and records, and ask it for a report.
 pub module
 
-part trail
+part figures, trail
 
 import json { Json }
 import time { Date }
@@ -157,6 +157,17 @@ pub fn Ledger.as_of(self) -> Date { Date.from_day_number(@cutoff.as_of) }
 
 // Has figures for every reporting year in order, and for any time outside them that has some.
 pub fn Ledger.report(self) -> List<Figures> {
+  // Each row has the figures of one of the periods, and no day is in two rows.
+  claim every row in result { @periods.has(row.period) and @is_right(row) }
+  claim every j in 0..result.size {
+    every i in 0..j { result[i].period.last < result[j].period.first }
+  }
+
+  // Only time outside the years is left out, and only if nobody has a night or an outcome in it.
+  claim every period in @periods {
+    (any row in result { row.period == period }) or (period.year is none and @is_quiet(period))
+  }
+
   @periods
     .map(period => @figures(period))
     .filter(figures => figures.period.year is not none or not figures.is_empty())
@@ -170,8 +181,7 @@ pub fn Ledger.unmatched_check_ins(self) -> List<CheckIn> {
 }
 
 fn Ledger.figures(self, period: Period) -> Figures {
-  claim result.nights_housed
-    == @people.sum(person => housed_between(person.stretches, period.first, period.last + 1))
+  claim result.period == period and @is_right(result)
 
   Figures {
     period,
@@ -186,12 +196,13 @@ fn Ledger.figures(self, period: Period) -> Figures {
 fn Ledger.tally(self, period: Period, months: Months) -> Tally {
   // Nobody is counted under two outcomes.
   claim result.total() <= @people.size
-  claim result.reached == @people.count(
-    person => reported_in(period, person.spells, months, @cutoff)?.outcome == Outcome.reached
-  )
+  claim result.months == months and is_tally_of(result, @people, period, @cutoff)
 
   var tally = Tally { months, reached: 0, fell_short: 0, lost_contact: 0, too_recent: 0 }
-  for person in @people {
+  for at, person in @people {
+    invariant tally.months == months, tally.total() <= at
+    invariant is_tally_of(tally, @people[..at], period, @cutoff)
+
     attempt = reported_in(period, person.spells, months, @cutoff) else continue
     match attempt.outcome {
       :reached => tally.reached += 1

@@ -1,0 +1,42 @@
+// What the report's figures mean, for claims to use. None of it is run.
+part of housed
+
+// Bridged and unconfirmed nights aren't covered here, and are only tested.
+spec fn Ledger.is_right(self, row: Figures) -> Bool {
+  row.nights_housed == nights_of(@people, row.period.first, row.period.last + 1)
+    and row.people_housed == @people.count(
+      person => housed_between(person.stretches, row.period.first, row.period.last + 1) > 0
+    )
+    and row.milestones.size == @milestone_months.size
+    and every at, tally in row.milestones {
+      tally.months == @milestone_months[at] and is_tally_of(tally, @people, row.period, @cutoff)
+    }
+}
+
+spec fn is_tally_of(tally: Tally, people: [History], period: Period, cutoff: Cutoff) -> Bool {
+  tally.reached == people_with(:reached, people, period, tally.months, cutoff)
+    and tally.fell_short == people_with(:fell_short, people, period, tally.months, cutoff)
+    and tally.lost_contact == people_with(:lost_contact, people, period, tally.months, cutoff)
+    and tally.too_recent == people_with(:too_recent, people, period, tally.months, cutoff)
+}
+
+// Nobody has a night housed or an outcome in the period.
+spec fn Ledger.is_quiet(self, period: Period) -> Bool {
+  nights_of(@people, period.first, period.last + 1) == 0 and every months in @milestone_months {
+    every outcome: Outcome { people_with(outcome, @people, period, months, @cutoff) == 0 }
+  }
+}
+
+spec fn nights_of(people: [History], from: Int, until: Int) -> Int {
+  people.sum(person => housed_between(person.stretches, from, until))
+}
+
+spec fn people_with(
+  outcome: Outcome,
+  people: [History],
+  period: Period,
+  months: Months,
+  cutoff: Cutoff,
+) -> Int {
+  people.count(person => reported_in(period, person.spells, months, cutoff)?.outcome == outcome)
+}
