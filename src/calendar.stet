@@ -56,6 +56,7 @@ pub fn periods(years: [Year]) -> List<Period> fails BadYears {
       any period in cut { period.has(day) }
     }
 
+    invariant runs_up_to(cut, next_day)
     invariant has_just(cut, sorted[..at])
     invariant every name: Text {
       names.has(name) == any done in sorted[..at] { done.name == name }
@@ -106,9 +107,20 @@ pub spec fn are_apart(cut: [Period]) -> Bool {
 
 // No day is in two periods, and none is left out.
 pub spec fn is_calendar(cut: [Period]) -> Bool {
-  are_apart(cut) and every day in earliest_day..=latest_day {
+  are_apart(cut) and runs_up_to(cut, latest_day + 1) and every day in earliest_day..=latest_day {
     any period in cut { period.has(day) }
   }
+}
+
+// The periods follow one another from the earliest day up to, but not including, `until`.
+spec fn runs_up_to(cut: [Period], until: Int) -> Bool {
+  start_of(cut, cut.size) == until
+    and every at, period in cut { start_of(cut, at) == period.first <= period.last }
+}
+
+// The day after the first `count` periods.
+pub spec fn start_of(cut: [Period], count: Int) -> Int {
+  if 0 < count <= cut.size { cut[count - 1].last + 1 } else { earliest_day }
 }
 
 // The periods that have names are these years, with the same dates.

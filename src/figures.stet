@@ -40,3 +40,10 @@ spec fn people_with(
 ) -> Int {
   people.count(person => reported_in(period, person.spells, months, cutoff)?.outcome == outcome)
 }
+
+// How many the row says reached the milestone at this index.
+spec fn reached_in(row: Figures, at: Int) -> Int { row.milestones.get(at)?.reached else 0 }
+
+spec fn people_reaching(people: [History], months: Months) -> Int {
+  people.count(person => any spell in person.spells { reaches(spell, months) })
+}

@@ -1,14 +1,14 @@
 // The library: make a Ledger from the charity's definitions and records, and ask it for a report.
 pub module
 
-part figures, trail
+part figures, lemmas/totals, trail
 
 import json { Json }
 import time { Date }
-import ./calendar { are_valid, has_just, is_calendar }
+import ./calendar { are_valid, earliest_day, has_just, is_calendar, latest_day, start_of }
 import ./evidence { check_ins_of, has_unknown_reason, stays_of }
 import ./history { History }
-import ./milestones { Cutoff, reported_in }
+import ./milestones { Cutoff, reaches, reported_in }
 import ./nights { housed_between }
 import ./stays
 
@@ -168,9 +168,16 @@ pub fn Ledger.report(self) -> List<Figures> {
     (any row in result { row.period == period }) or (period.year is none and @is_quiet(period))
   }
 
-  @periods
-    .map(period => @figures(period))
-    .filter(figures => figures.period.year is not none or not figures.is_empty())
+  // Added up, the rows have each night once, and each person once for a milestone that they
+  // reached.
+  claim result.sum(row => row.nights_housed) == nights_of(@people, earliest_day, latest_day + 1)
+  claim every at, months in @milestone_months {
+    result.sum(row => reached_in(row, at)) == people_reaching(@people, months)
+  }
+
+  rows = @periods.map(period => @figures(period))
+  proof @rows_add_up(rows)
+  worth_showing(rows)
 }
 
 // The check-ins that fell in no stay. They count for nothing, and usually point to a wrong record.
@@ -216,6 +223,12 @@ fn Ledger.tally(self, period: Period, months: Months) -> Tally {
 }
 
 pub fn Tally.total(self) -> Int { @reached + @fell_short + @lost_contact + @too_recent }
+
+fn worth_showing(rows: [Figures]) -> List<Figures> {
+  claim result == rows.filter(needs_row)
+
+  rows.filter(figures => figures.period.year is not none or not figures.is_empty())
+}
 
 fn Figures.is_empty(self) -> Bool {
   @nights_housed == 0
