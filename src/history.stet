@@ -1,7 +1,11 @@
 // All that the records say about one person.
+part audit
+
+import time { Date }
 import ./calendar { Day, Period }
 import ./evidence { are_confirmed, has_unknown_reason, is_unmatched }
-import ./nights { are_in_order, housed_between }
+import ./milestones { Cutoff, Months, reported_in }
+import ./nights { are_in_order, housed_between, is_housed }
 import ./spells { Spell, are_parted }
 import ./stays { CheckIn, GapRules, Stay, Stretch }
 

@@ -1,0 +1,83 @@
+// What an auditor must never find, in terms of the records and not of the rules that judge them.
+// `Ledger.new` proves `rests_on` for each person, with the records that bear their id.
+part of history
+
+pub proof fn nights_match_the_records(
+  history: History,
+  stays: [Stay],
+  check_ins: [CheckIn],
+  gaps: GapRules,
+  as_of: Day,
+  night: Day,
+) {
+  require history.rests_on(stays, check_ins, gaps, as_of)
+
+  // No night is counted outside every stay, or without later evidence, whatever the gap rules are.
+  claim if is_housed(history.stretches, night) {
+    (any stay in stays { includes(stay, night) })
+      and has_evidence(stays, check_ins, night + 1, as_of)
+  }
+
+  // No night of a finished stay is lost.
+  claim every stay in stays {
+    if includes(stay, night) and is_between(stay.move_out, night, as_of) {
+      is_housed(history.stretches, night)
+    }
+  }
+}
+
+// No milestone is claimed soon after a move-in, or without a record on or after its date.
+pub proof fn milestones_match_the_records(
+  history: History,
+  stays: [Stay],
+  check_ins: [CheckIn],
+  gaps: GapRules,
+  cutoff: Cutoff,
+  period: Period,
+  months: Months,
+) {
+  require history.rests_on(stays, check_ins, gaps, cutoff.as_of)
+  claim if reported_in(period, history.spells, months, cutoff) is some(attempt)
+      and attempt.outcome is :reached {
+    period.first <= attempt.day <= period.last
+      and (any stay in stays { stay.move_in.day_number() + 28 * months <= attempt.day })
+      and has_evidence(stays, check_ins, attempt.day, cutoff.as_of)
+  }
+
+  if reported_in(period, history.spells, months, cutoff) is some(attempt)
+      and attempt.outcome is :reached {
+    spell_matches_the_records(history, stays, check_ins, gaps, cutoff.as_of, attempt.spell)
+  }
+}
+
+proof fn spell_matches_the_records(
+  history: History,
+  stays: [Stay],
+  check_ins: [CheckIn],
+  gaps: GapRules,
+  as_of: Day,
+  at: Size,
+) {
+  require history.rests_on(stays, check_ins, gaps, as_of), at < history.spells.size
+
+  spec spell = history.spells[at]
+  claim any stay in stays { stay.move_in.day_number() == spell.from }
+  claim spell.until <= as_of, has_evidence(stays, check_ins, spell.until, spell.until)
+
+  prove every stretch in spell.stretches { history.stretches.has(stretch) }
+}
+
+spec fn includes(stay: Stay, night: Day) -> Bool {
+  stay.move_in.day_number() <= night
+    and not (stay.move_out is some(left) and left.day_number() <= night)
+}
+
+spec fn has_evidence(stays: [Stay], check_ins: [CheckIn], first: Int, last: Int) -> Bool {
+  (any check_in in check_ins { is_between(check_in.date, first, last) }) or any stay in stays {
+    is_between(stay.move_in, first, last) or is_between(stay.move_out, first, last)
+  }
+}
+
+spec fn is_between(date: Date?, first: Int, last: Int) -> Bool {
+  date is some(known) and first <= known.day_number() <= last
+}
