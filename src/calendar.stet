@@ -48,14 +48,10 @@ pub fn periods(years: [Year]) -> List<Period> fails BadYears {
   if years.is_empty() { fail :no_years }
 
   var cut = List<Period>(), names = Set<Text>(), next_day = earliest_day
-  proof permutation_all_pairs(years.sorted_by(each_year => each_year.first_day), years, can_coexist)
   sorted = years.sorted_by(each_year => each_year.first_day)
+  proof permutation_all_pairs(sorted, years, can_coexist)
   for at, year in sorted {
     invariant are_apart(cut), every period in cut { period.last < next_day }
-    invariant every day in earliest_day..next_day {
-      any period in cut { period.has(day) }
-    }
-
     invariant runs_up_to(cut, next_day)
     invariant has_just(cut, sorted[..at])
     invariant every name: Text {
@@ -64,9 +60,6 @@ pub fn periods(years: [Year]) -> List<Period> fails BadYears {
 
     invariant next_day
       == if at == 0 { earliest_day } else { sorted[at - 1].last_day.day_number() + 1 }
-    invariant every i in 0..at {
-      sorted[i].first_day.day_number() <= sorted[i].last_day.day_number() < next_day
-    }
 
     invariant every j in 0..at {
       every i in 0..j { can_coexist(sorted[i], sorted[j]) }

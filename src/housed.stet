@@ -207,7 +207,6 @@ fn Ledger.tally(self, period: Period, months: Months) -> Tally {
 
   var tally = Tally { months, reached: 0, fell_short: 0, lost_contact: 0, too_recent: 0 }
   for at, person in @people {
-    invariant tally.months == months, tally.total() <= at
     invariant is_tally_of(tally, @people[..at], period, @cutoff)
 
     attempt = reported_in(period, person.spells, months, @cutoff) else continue

@@ -71,6 +71,7 @@ proof fn no_stay_is_cut_short(
         prove is_all_of(stretches[at], stay, stays, check_ins, gaps, as_of)
       }
     } else if sorted.find(stay) is some(at) {
+      // A closed stay, or one with no check-ins, is all in its own stretch.
       prove is_all_of(stretches[at], stay, stays, check_ins, gaps, as_of)
     }
   }

@@ -8,9 +8,7 @@ spec fn Ledger.has_all_rows(self, rows: [Figures]) -> Bool {
 
 proof fn Ledger.rows_add_up(self, rows: [Figures]) {
   require @has_all_rows(rows)
-  claim every row in rows { needs_row(row) or @is_quiet(row.period) } by {
-    if not needs_row(row) { @hidden_rows_are_quiet(row) }
-  }
+  claim every row in rows { needs_row(row) or @is_quiet(row.period) }
 
   claim rows.filter(needs_row).sum(row => row.nights_housed)
     == nights_of(@people, earliest_day, latest_day + 1)
@@ -22,8 +20,6 @@ proof fn Ledger.rows_add_up(self, rows: [Figures]) {
     prove every row in rows { needs_row(row) or reached_in(row, at) == 0 } by {
       if not needs_row(row) { @hidden_rows_are_quiet(row) }
     }
-
-    hidden_rows_reach_nothing(rows, at)
   }
 
   @nights_add_up(rows, rows.size)
@@ -46,12 +42,6 @@ spec fn needs_row(row: Figures) -> Bool {
 proof fn Ledger.hidden_rows_are_quiet(self, row: Figures) {
   require @is_right(row), not needs_row(row)
   claim @is_quiet(row.period), every tally in row.milestones { tally.reached == 0 }
-}
-
-proof fn hidden_rows_reach_nothing(rows: [Figures], at: Int) {
-  require every row in rows { needs_row(row) or reached_in(row, at) == 0 }
-  claim rows.filter(needs_row).sum(row => reached_in(row, at))
-    == rows.sum(row => reached_in(row, at))
 }
 
 // The first `count` rows have all the nights up to the end of their periods.
@@ -82,6 +72,7 @@ proof fn cutting_keeps_all_nights(people: [History], from: Int, boundary: Int, u
         + housed_between(person.stretches, boundary, until)
       == housed_between(person.stretches, from, until)
   } by {
+    // It holds for each person, and so for their sum.
     nights.cutting_keeps_the_total(person.stretches, from, boundary, until)
   }
 }
