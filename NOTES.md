@@ -27,7 +27,8 @@ The spec leaves these open. Each has the answer that the program gives today.
 ## Other rules
 - A check-in belongs to the person's latest stay that had begun in that program. If there's none, or
   that stay was over, it's unmatched. So it never revives an older stay that nobody closed.
-- If an open and a closed stay begin on one day in one program, the closed one gets the check-ins.
+- If an open and a closed stay begin on one day in one program, the closed one gets the check-ins. Of
+  two closed ones, the longer does.
 - A stay whose move-out is after the cut-off is open, and its reason isn't looked at.
 - A stay that ends on the day it began is ignored. It bridges nothing, and isn't evidence.
 - The stay that ended last sets the gap that may follow. If several ended together, the strictest does.

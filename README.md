@@ -89,22 +89,43 @@ fn main() {
 A Ledger also has `spell_parts()`, `findings()` and `unmatched_check_ins()`.
 
 ## What's proved, and what's tested
-Proved, for any one person's records:
-- Each confirmed stay runs from a recorded move-in to evidence that's no later than the cut-off.
-- Their nights housed in a year are exactly the nights that at least one confirmed stay covers. So
-  overlaps count once, and gaps add nothing. The report's figure is the sum over all people.
-- No day is in two reporting years, and cutting at a boundary loses no night.
-- Each confirmed stay is in one spell. A spell breaks only at a gap that's longer than its limit, and
-  each of its nights is in a stay or within the gap that's allowed after one.
-- A milestone is claimed for the first spell with evidence on or after its date, in the year of that
-  date, and never in another year of the same report. The report's "reached" counts those people.
-- A spell never falls short if it has an open stay, reached the milestone or could still be bridged.
+Proved, from the records that `Ledger.new` is given to the figures that `report()` returns:
+- **People.** Everyone with a record is in the ledger once, with all of their own records and nobody
+  else's. It uses the definitions and the cut-off that it was given, and refuses only bad years or a
+  reason that has no gap rule.
+- **Stays.** Every stay that had begun is used, unless it ended on the day it began. A closed one runs
+  to its move-out, and an open one to the last check-in that falls in it. Each has its own gap limit.
+  The unmatched check-ins are just those up to the cut-off that fall in no stay.
+- **Years.** Each has the dates that it was given, and has one row. No day is in two rows. Time outside
+  the years has a row if anyone has a night housed or an outcome in it.
+- **Nights.** A row's nights housed are, for each person, those that at least one confirmed stay covers,
+  and its people housed are those who have any. So overlaps count once, and gaps add nothing. The rows
+  add up to all such nights. No night is counted without evidence on a later day, and no night of a
+  closed stay is lost.
+- **Spells.** Each confirmed stay is in one spell. A spell breaks at a gap if, and only if, the gap is
+  longer than the limit of the stay that ended last, or of the strictest if several ended together.
+- **Milestones.** The date is in calendar months, and at least four weeks for each. A milestone is
+  claimed for a person's first spell with evidence on or after that date, in the row of that date. The
+  rows' "reached" add up to the number of people who ever reached it, so nobody is claimed twice.
+- **Other outcomes.** Each row counts a person at most once for a milestone, with the outcome that the
+  table above and NOTES.md give their latest spell in it. A spell never falls short if it has an open
+  stay or could still be bridged, and is never lost while it has recent evidence.
 
-Only tested, by examples and against a model that walks the calendar a day at a time:
-- Sorting the records by person, finding each stay's check-ins and gap limit, and leaving no stay out.
-- The years' dates, the milestones' dates, and which outcome someone has who didn't reach one.
-- People housed, bridged and unconfirmed nights, and that the audit trail adds up to the report.
-- That shuffling or repeating the records changes no figure.
+The proofs are about one report, and take the records as true. They don't show that a claim stays in its
+year when newer records arrive, or that a call never panics. They judge the code by the definitions in
+src/evidence.stet, src/figures.stet and the other `spec fn`s, and src/audit.stet checks those against
+the bare records.
 
-Reading and printing are tested by examples. A report on 200,000 people, with 1.8 million records, took
+Only tested, by examples and against a model that walks the calendar a day at a time, with drawn
+records, years, gap limits, contact limits and milestones of up to 13 months:
+- Bridged and unconfirmed nights, and the rows outside the years that have nothing else.
+- Every row and date of `spell_parts()` and `findings()`, and that they add up to the report.
+- That `unmatched_check_ins()` lists each person's, in order.
+- That shuffling or repeating the records changes no figure, spell or finding.
+
+Checked at run time, whenever a record is read or made: an id or a year's name isn't blank, a move-out
+isn't before its move-in, a reason has a move-out, no limit is negative and a milestone is at least a
+month.
+
+Reading, printing and the exit codes are tested by examples. A report on 200,000 people, with 1.8 million records, took
 about a second and 700 MB.
