@@ -7,8 +7,8 @@ It's a Stet library, with a small command that drives it.
 
 ## Running it
 
-    stet build
-    tmp/main example/definitions.json example/stays.csv example/check-ins.csv --as-of 2026-04-01
+    stet build src/housed/main.stet -o tmp/housed
+    tmp/housed example/definitions.json example/stays.csv example/check-ins.csv --as-of 2026-04-01
 
 prints
 
@@ -61,12 +61,12 @@ reached a milestone, they aren't judged against it again. [NOTES.md](NOTES.md) h
 the choices to agree with an auditor.
 
 ## Using the library
-The library is src/housed.stet, and uses no files and no clock. src/input.stet and src/output.stet read
-and write the command's formats. In a file beside them:
+Add it to your project with `stet add DIR charity/housed`, where DIR is this folder. It uses no files and
+no clock. `charity/housed/input` and `charity/housed/output` read and write the command's formats.
 
 ```stet
 import time { Date }
-import ./housed { Definitions, GapRules, Ledger, Stay, Year }
+import charity/housed { Definitions, GapRules, Ledger, Stay, Year }
 
 fn date(text: Str) -> Date { Date.parse(text) else panic("that's a date") }
 

@@ -3,7 +3,7 @@
 import random
 import time { Date }
 import ./helpers { date }
-import ./housed {
+import housed {
   CheckIn, Definitions, Figures, Finding, GapRules, Ledger, Months, Outcome, Period, SpellPart,
   Stay, Tally, Year,
 }

@@ -3,6 +3,10 @@
 # more with 84,000 separate spells, which would show up any work that grows with their square.
 set -eu
 
+scratch=$(mktemp -d)
+trap 'rm -rf "$scratch"' EXIT
+cd "$scratch"
+
 cat > definitions.json <<'JSON'
 {
   "years": [

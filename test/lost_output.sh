@@ -4,6 +4,10 @@ set -eu
 
 [ -c /dev/full ] || { echo "there's no device that acts as a full disk" > "$SKIP_FILE"; exit 0; }
 
+scratch=$(mktemp -d)
+trap 'rm -rf "$scratch"' EXIT
+cd "$scratch"
+
 cat > definitions.json <<'JSON'
 {
   "years": [{ "name": "2025", "first_day": "2025-01-01", "last_day": "2025-12-31" }],

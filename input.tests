@@ -1,4 +1,4 @@
-import ./helpers { closed_stay, open_stay, seen, usual_gaps, year }
+import ./src/helpers { closed_stay, open_stay, seen, usual_gaps, year }
 
 const header = "person,program,move_in,move_out,reason\n"
 

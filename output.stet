@@ -4,7 +4,7 @@ pub module
 import csv
 import time { Date }
 import unicode
-import ./calendar
+import ./src/calendar
 import ./housed { Figures, Ledger, Period }
 
 // The report, as two tables for people to read.

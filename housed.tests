@@ -1,4 +1,4 @@
-import ./helpers { closed_stay, date, open_stay, seen, usual_gaps, year }
+import ./src/helpers { closed_stay, date, open_stay, seen, usual_gaps, year }
 
 fn two_years() -> Definitions {
   Definitions {

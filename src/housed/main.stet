@@ -1,11 +1,11 @@
 // The command that drives the library.
 import cli
+import housed { Ledger }
 import io
 import system
 import time { Date }
-import ./housed { Ledger }
-import ./input
-import ./output
+import housed/input
+import housed/output
 
 // Counts nights housed and tenancies sustained, for each reporting year.
 data Options {

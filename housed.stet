@@ -1,16 +1,16 @@
 // The library: make a Ledger from the charity's definitions and records, and ask it for a report.
 pub module
 
-part figures, lemmas/totals, trail
+part src/figures, src/lemmas/totals, src/trail
 
 import json { Json }
 import time { Date }
-import ./calendar { are_valid, earliest_day, has_just, is_calendar, latest_day, start_of }
-import ./evidence { check_ins_of, has_unknown_reason, stays_of }
-import ./history { History }
-import ./milestones { Cutoff, reaches, reported_in }
-import ./nights { housed_between }
-import ./stays
+import ./src/calendar { are_valid, earliest_day, has_just, is_calendar, latest_day, start_of }
+import ./src/evidence { check_ins_of, has_unknown_reason, stays_of }
+import ./src/history { History }
+import ./src/milestones { Cutoff, reaches, reported_in }
+import ./src/nights { housed_between }
+import ./src/stays
 
 pub type BadYears = calendar.BadYears
 pub type Period = calendar.Period

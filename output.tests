@@ -1,4 +1,4 @@
-import ./helpers { closed_stay, date, open_stay, seen, usual_gaps, year }
+import ./src/helpers { closed_stay, date, open_stay, seen, usual_gaps, year }
 import ./housed { CheckIn, Definitions, Stay }
 
 fn ledger_of(stays: [Stay], check_ins: [CheckIn] = [], as_of: Str = "2026-01-01") -> Ledger {

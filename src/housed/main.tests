@@ -1,10 +1,10 @@
 // These tests run the real main on a simulated machine that has the files in example/.
 import server/scenarios { CommandResult, run_command, write_file }
 
-const definitions_file: [u8] = embed "../example/definitions.json"
-const stays_file: [u8] = embed "../example/stays.csv"
-const check_ins_file: [u8] = embed "../example/check-ins.csv"
-const report_file: [u8] = embed "../example/report.txt"
+const definitions_file: [u8] = embed "../../example/definitions.json"
+const stays_file: [u8] = embed "../../example/stays.csv"
+const check_ins_file: [u8] = embed "../../example/check-ins.csv"
+const report_file: [u8] = embed "../../example/report.txt"
 
 const arguments = "definitions.json stays.csv check-ins.csv --as-of 2026-04-01"
 
