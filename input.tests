@@ -57,3 +57,12 @@ test "a misspelled or impossible definition is refused" {
   )
   expect definitions(definitions_json.replace(right, wrong)) fails json.Error { .. }
 }
+
+// A spreadsheet keeps these when an id is pasted from a web page or an email, and doesn't show
+// them.
+test "no kind of space around an id makes one person or program into two" {
+  space = each(" ", "\t", "\u{a0}", "\u{2009}", "\u{202f}", "\u{3000}", "\u{200b}", "\u{feff}")
+  ids = each("p1{space},flats", "{space}p1,flats", "p1,{space}flats{space}")
+  expect stays("{header}{ids},2025-03-01,,\n") == [open_stay("2025-03-01")]
+  expect check_ins("person,program,date\n{ids},2025-03-01\n") == [seen("2025-03-01")]
+}
