@@ -39,7 +39,8 @@ The spec leaves these open. Each has the answer that the program gives today.
 - Unconfirmed nights run to the cut-off even if contact is lost, and a bridged night may be one too.
 - Years may be of any length and in any order, but can't overlap or share a name. Time before, between
   or after them has rows of its own, in parentheses, if anything falls there.
-- Ids and reasons are compared exactly, apart from spaces around a CSV cell. Every column has to be
-  there, and extra ones are ignored. One bad row refuses the whole run.
+- Ids and reasons are compared exactly, apart from spaces around a CSV cell. Around an id, that includes
+  no-break and zero-width spaces. Every column has to be there, and extra ones are ignored. One bad row
+  refuses the whole run.
 - In the CSV listings, `until` is the day after the last night, and a cell that a spreadsheet could run
   as a formula gets a `'` before it.

@@ -3,7 +3,8 @@ pub module
 
 import csv
 import json
-import ./housed { CheckIn, Definitions, Stay }
+import unicode
+import ./housed { CheckIn, Definitions, Id, Stay }
 
 // An unknown name is refused, so that a misspelled rule isn't quietly left out.
 pub fn definitions(text: Str) -> Definitions fails json.Error {
@@ -12,13 +13,29 @@ pub fn definitions(text: Str) -> Definitions fails json.Error {
 
 // Every column has to be there, even if it's empty. Otherwise a misspelled header would leave every
 // stay open, or every eviction bridged.
-pub fn stays(text: Str) -> List<Stay> fails csv.ParseError | csv.RecordError { records<Stay>(text) }
+pub fn stays(text: Str) -> List<Stay> fails csv.ParseError | csv.RecordError {
+  var rows = records<Stay>(text)
+  for edit row in rows {
+    row.person = trimmed(row.person)
+    row.program = trimmed(row.program)
+  }
 
-pub fn check_ins(text: Str) -> List<CheckIn> fails csv.ParseError | csv.RecordError {
-  records<CheckIn>(text)
+  rows
 }
 
-// Cells are trimmed, so that a stray space doesn't make one person into two.
+pub fn check_ins(text: Str) -> List<CheckIn> fails csv.ParseError | csv.RecordError {
+  var rows = records<CheckIn>(text)
+  for edit row in rows {
+    row.person = trimmed(row.person)
+    row.program = trimmed(row.program)
+  }
+
+  rows
+}
+
 fn records<T: csv.Csv + Owned>(text: Str) -> List<T> {
   csv.decode<T>(text, ',', csv.RecordOptions { trim_cells: true })
 }
+
+// A stray space mustn't make one person into two, and `trim_cells` only knows the ASCII ones.
+fn trimmed(id: Id) -> Id { unicode.trim_where(id, char => "{char}".is_blank()) }
