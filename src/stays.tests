@@ -49,6 +49,12 @@ test "a check-in outside every stay of its program confirms nothing" {
     == Confirmed { stretches: at_midyear(stays).stretches, unmatched: strays }
 }
 
+test "a check-in during a finished stay is matched, even after a shorter one inside it" {
+  stays = [closed_stay("2025-01-01", "2025-06-01"), closed_stay("2025-03-01", "2025-03-05")]
+  check_ins = [seen("2025-03-06"), seen("2025-06-01"), seen("2025-06-02")]
+  expect at_midyear(stays, check_ins).unmatched == [seen("2025-06-02")]
+}
+
 test "a check-in doesn't revive an older stay that nobody closed" {
   stays = [open_stay("2025-05-01"), open_stay("2024-01-01")]
   expect at_midyear(stays, [seen("2025-06-01")]).stretches
