@@ -26,6 +26,24 @@ pub proof fn nights_match_the_records(
   }
 }
 
+// No check-in is said to fall in no stay if it was made during a finished one in its program.
+pub proof fn unmatched_check_ins_match_the_records(
+  history: History,
+  stays: [Stay],
+  check_ins: [CheckIn],
+  gaps: GapRules,
+  as_of: Day,
+) {
+  require history.rests_on(stays, check_ins, gaps, as_of)
+  claim every stray in history.unmatched {
+    every stay in stays {
+      not (stay.program == stray.program
+        and includes(stay, stray.date.day_number())
+        and is_between(stay.move_out, stray.date.day_number(), as_of))
+    }
+  }
+}
+
 // No milestone is claimed soon after a move-in, or without a record on or after its date.
 pub proof fn milestones_match_the_records(
   history: History,
