@@ -25,10 +25,10 @@ The spec leaves these open. Each has the answer that the program gives today.
 7. The same records give the same figures, in whatever order they come.
 
 ## Other rules
-- A check-in belongs to the person's latest stay that had begun in that program. If there's none, or
-  that stay was over, it's unmatched. So it never revives an older stay that nobody closed.
-- If an open and a closed stay begin on one day in one program, the closed one gets the check-ins. Of
-  two closed ones, the longer does.
+- A check-in falls in any closed stay of its program that covers its date. It falls in an open stay only
+  if that's the latest to have begun in the program, so it doesn't revive an older one that nobody
+  closed. Otherwise it's unmatched.
+- If an open and a closed stay begin on one day in one program, the closed one gets the check-ins.
 - A stay whose move-out is after the cut-off is open, and its reason isn't looked at.
 - A stay that ends on the day it began is ignored. It bridges nothing, and isn't evidence.
 - The stay that ended last sets the gap that may follow. If several ended together, the strictest does.

@@ -93,27 +93,24 @@ pub spec fn has_unknown_reason(stays: [Stay], gaps: GapRules, as_of: Day) -> Boo
   }
 }
 
-// On the check-in's day, the stay had begun in that program, and was neither over nor replaced.
+// On the check-in's day, the stay had begun in that program and wasn't over, nor open and replaced.
 pub spec fn falls_in(check_in: CheckIn, stay: Stay, stays: [Stay], as_of: Day) -> Bool {
   day = check_in.date.day_number()
   is_counted(stay, as_of)
     and stay.program == check_in.program
     and stay.move_in.day_number() <= day <= as_of
     and not (stay.move_out is some(left) and left.day_number() < day)
-    and every other in stays { not replaces(other, stay, day, as_of) }
+    and (is_closed(stay, as_of) or every other in stays { not replaces(other, stay, day, as_of) })
 }
 
-// A stay gives way to a later one in its program, and if it's open, to a closed one that began with
-// it.
+// An open stay gives way to a later one in its program, and to a closed one that began with it.
 pub spec fn replaces(other: Stay, stay: Stay, day: Int, as_of: Day) -> Bool {
   began = other.move_in.day_number()
   is_counted(other, as_of)
     and other.program == stay.program
     and began <= day
     and (began > stay.move_in.day_number()
-      or (began == stay.move_in.day_number()
-        and is_closed(other, as_of)
-        and not is_closed(stay, as_of)))
+      or (began == stay.move_in.day_number() and is_closed(other, as_of)))
 }
 
 pub spec fn is_unmatched(check_in: CheckIn, stays: [Stay], as_of: Day) -> Bool {

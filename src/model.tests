@@ -144,8 +144,13 @@ fn unmatched(world: World) -> List<CheckIn> {
           has_place_until[at] = ends.max() else world.as_of
         }
 
+        is_in_finished_stay = rows.any(row => {
+          row.program == program and row.end is some(end) and row.start <= day <= end <= world.as_of
+        })
+
+        if is_in_finished_stay or day <= has_place_until[at] { continue }
         for visit in world.visits {
-          if visit == Visit { person, program, day } and day > has_place_until[at] {
+          if visit == Visit { person, program, day } {
             strays.push(CheckIn { person, program, date: to_date(day) })
           }
         }

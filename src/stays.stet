@@ -4,7 +4,7 @@ part lemmas/stays
 import csv { Csv }
 import json { Json }
 import time { Date }
-import ./calendar { Day }
+import ./calendar { Day, earliest_day }
 import ./evidence {
   are_confirmed, falls_in, has_unknown_reason, is_all_of, is_backed, is_closed, is_counted,
   is_stretch_of, is_unmatched,
@@ -74,6 +74,7 @@ pub fn confirm(stays: [Stay], check_ins: [CheckIn], gaps: GapRules, as_of: Day) 
   }
 
   begun = in_sequence(stays, as_of)
+  move_outs = last_move_outs(begun, as_of)
   var stretches = List<Stretch>(), unmatched = List<CheckIn>()
   for at, stay in begun {
     invariant stretches.size == at
@@ -91,8 +92,9 @@ pub fn confirm(stays: [Stay], check_ins: [CheckIn], gaps: GapRules, as_of: Day) 
     }
 
     invariant every earlier in check_ins[..done] {
-      if earlier.date.day_number() <= as_of and find_stay(begun, earlier, as_of) is some(i) {
-        i < stretches.size and earlier.date.day_number() <= stretches[i].until
+      if earlier.date.day_number() <= as_of and latest_stay(begun, earlier) is some(i) {
+        i < stretches.size
+          and (not stretches[i].is_open or earlier.date.day_number() <= stretches[i].until)
       }
     }
 
@@ -102,10 +104,11 @@ pub fn confirm(stays: [Stay], check_ins: [CheckIn], gaps: GapRules, as_of: Day) 
     if day > as_of { continue }
 
     proof finds_its_stay(begun, stays, check_in, as_of)
-    if find_stay(begun, check_in, as_of) is some(at) {
-      if stretches[at].is_open and day > stretches[at].until { stretches[at].until = day }
-    } else {
-      unmatched.push(check_in)
+    proof finds_finished_stays(begun, move_outs, stays, check_in, as_of)
+    match latest_stay(begun, check_in) {
+      some(at) if stretches[at].is_open => stretches[at].until = max(stretches[at].until, day)
+      some(at) if day <= move_outs[at] => {}  // A finished stay already has its night.
+      else => unmatched.push(check_in)
     }
   }
 
@@ -114,7 +117,7 @@ pub fn confirm(stays: [Stay], check_ins: [CheckIn], gaps: GapRules, as_of: Day) 
 }
 
 // The stays that had begun, in order of program and move-in. Where stays begin together, the one
-// known to last longest comes last, and gets the check-ins.
+// known to last longest comes last.
 fn in_sequence(stays: [Stay], as_of: Day) -> List<Stay> {
   claim is_sequence_of(result, stays, as_of)
 
@@ -143,15 +146,31 @@ fn without_check_ins(stay: Stay, gaps: GapRules, as_of: Day) -> Stretch {
   }
 }
 
-// A check-in belongs to the latest stay that had begun in its program, unless that one was over. So
-// it can't revive an older stay that nobody closed. `sorted` is in order of program and move-in.
-fn find_stay(sorted: [Stay], check_in: CheckIn, as_of: Day) -> Size? {
+// For each stay, the last move-out from it or from an earlier stay in its program.
+fn last_move_outs(sorted: [Stay], as_of: Day) -> List<Int> {
+  proved require are_in_sequence(sorted, as_of)
+  claim result.size == sorted.size, are_last_move_outs(result, sorted, as_of)
+
+  var move_outs = List<Int>()
+  for at, stay in sorted {
+    invariant move_outs.size == at, are_last_move_outs(move_outs, sorted, as_of)
+
+    own = left_on(stay, as_of) else Int.min_value()
+    is_first = at == 0 or sorted[at - 1].program != stay.program
+    move_outs.push(if is_first { own } else { max(own, move_outs[at - 1]) })
+  }
+
+  move_outs
+}
+
+// The latest stay that had begun in the check-in's program. It's the only one that the check-in may
+// extend, so an older stay that nobody closed isn't revived. `sorted` is from `in_sequence`.
+fn latest_stay(sorted: [Stay], check_in: CheckIn) -> Size? {
   day = check_in.date.day_number()
   after = sorted.partition_point(stay => {
     (stay.program[..], stay.move_in.day_number()) <= (check_in.program[..], day)
   })
 
   if after == 0 or sorted[after - 1].program != check_in.program { return none }
-  if left_on(sorted[after - 1], as_of) is some(left) and left < day { return none }
   after - 1
 }

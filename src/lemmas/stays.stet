@@ -1,15 +1,19 @@
 // Why `confirm` gives each check-in to the right stay.
 part of stays
 
-// `sorted` has just the stays that count, in the order that `find_stay` needs.
+// `sorted` has just the stays that count, in the order that `latest_stay` needs.
 spec fn is_sequence_of(sorted: [Stay], stays: [Stay], as_of: Day) -> Bool {
   (every stay in sorted { is_counted(stay, as_of) and stays.has(stay) })
     and (every stay in stays {
       if is_counted(stay, as_of) { sorted.has(stay) }
     })
-    and every j in 0..sorted.size {
-      every i in 0..j { may_precede(sorted[i], sorted[j], as_of) }
-    }
+    and are_in_sequence(sorted, as_of)
+}
+
+spec fn are_in_sequence(sorted: [Stay], as_of: Day) -> Bool {
+  every j in 0..sorted.size {
+    every i in 0..j { may_precede(sorted[i], sorted[j], as_of) }
+  }
 }
 
 spec fn may_precede(a: Stay, b: Stay, as_of: Day) -> Bool {
@@ -21,14 +25,53 @@ spec fn may_precede(a: Stay, b: Stay, as_of: Day) -> Bool {
   (left_on(a, as_of) else Int.min_value()) <= (left_on(b, as_of) else Int.min_value())
 }
 
-// The binary search finds a stay that the check-in falls in, if there is one.
+// `move_outs` has the last move-out so far in the program, for as many stays as it goes.
+spec fn are_last_move_outs(move_outs: [Int], sorted: [Stay], as_of: Day) -> Bool {
+  move_outs.size <= sorted.size and every j, last in move_outs {
+    (every i in 0..j + 1 {
+      if sorted[i].program == sorted[j].program { ends_by(sorted[i], last, as_of) }
+    })
+      and (last < earliest_day or any i in 0..j + 1 {
+        sorted[i].program == sorted[j].program and ends_on(sorted[i], last, as_of)
+      })
+  }
+}
+
+spec fn ends_by(stay: Stay, day: Int, as_of: Day) -> Bool {
+  if left_on(stay, as_of) is some(left) { left <= day } else { true }
+}
+
+spec fn ends_on(stay: Stay, day: Int, as_of: Day) -> Bool {
+  left_on(stay, as_of) is some(left) and left == day
+}
+
+// The binary search finds an open stay that the check-in falls in, if there is one.
 proof fn finds_its_stay(sorted: [Stay], stays: [Stay], check_in: CheckIn, as_of: Day) {
   require is_sequence_of(sorted, stays, as_of), check_in.date.day_number() <= as_of
-  claim if find_stay(sorted, check_in, as_of) is some(at) {
-    at < sorted.size and falls_in(check_in, sorted[at], stays, as_of)
+  claim if latest_stay(sorted, check_in) is some(at) { at < sorted.size }
+  claim if latest_stay(sorted, check_in) is some(at) and not is_closed(sorted[at], as_of) {
+    falls_in(check_in, sorted[at], stays, as_of)
   } else {
-    is_unmatched(check_in, stays, as_of)
+    every stay in stays {
+      is_closed(stay, as_of) or not falls_in(check_in, stay, stays, as_of)
+    }
   }
+}
+
+// One move-out tells whether it falls in any closed stay.
+proof fn finds_finished_stays(
+  sorted: [Stay],
+  move_outs: [Int],
+  stays: [Stay],
+  check_in: CheckIn,
+  as_of: Day,
+) {
+  require is_sequence_of(sorted, stays, as_of), check_in.date.day_number() <= as_of
+  require move_outs.size == sorted.size, are_last_move_outs(move_outs, sorted, as_of)
+  claim (latest_stay(sorted, check_in) is some(at) and check_in.date.day_number() <= move_outs[at])
+    == any stay in stays {
+      is_closed(stay, as_of) and falls_in(check_in, stay, stays, as_of)
+    }
 }
 
 proof fn no_stay_is_cut_short(
@@ -45,8 +88,9 @@ proof fn no_stay_is_cut_short(
   }
 
   require every earlier in check_ins {
-    if earlier.date.day_number() <= as_of and find_stay(sorted, earlier, as_of) is some(i) {
-      i < stretches.size and earlier.date.day_number() <= stretches[i].until
+    if earlier.date.day_number() <= as_of and latest_stay(sorted, earlier) is some(i) {
+      i < stretches.size
+        and (not stretches[i].is_open or earlier.date.day_number() <= stretches[i].until)
     }
   }
 
@@ -61,7 +105,7 @@ proof fn no_stay_is_cut_short(
         and check_ins.first_where(check_in => falls_in(check_in, stay, stays, as_of))
           is some(first) {
       copies_share_check_ins(sorted, stays, stay, first, first, as_of)
-      if find_stay(sorted, first, as_of) is some(at) {
+      if latest_stay(sorted, first) is some(at) {
         prove every other in check_ins {
           if falls_in(other, stay, stays, as_of) { other.date.day_number() <= stretches[at].until }
         } by {
@@ -88,11 +132,11 @@ proof fn copies_share_check_ins(
 ) {
   require is_sequence_of(sorted, stays, as_of), stays.has(stay), not is_closed(stay, as_of)
   require falls_in(one, stay, stays, as_of), falls_in(other, stay, stays, as_of)
-  claim find_stay(sorted, one, as_of) is some(at)
+  claim latest_stay(sorted, one) is some(at)
     and at < sorted.size
     and not is_closed(sorted[at], as_of)
     and sorted[at].move_in.day_number() == stay.move_in.day_number()
-  claim find_stay(sorted, one, as_of) == find_stay(sorted, other, as_of)
+  claim latest_stay(sorted, one) == latest_stay(sorted, other)
 
   finds_its_stay(sorted, stays, one, as_of)
   finds_its_stay(sorted, stays, other, as_of)
