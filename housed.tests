@@ -47,6 +47,14 @@ test "nights since the last check-in are kept apart, even outside the years" {
   expect report.map(figures => figures.milestones[0].too_recent) == [0, 1, 0]
 }
 
+test "an eviction is still a failure if the stay is also listed from before it ended" {
+  rows = [open_stay("2025-01-01"), closed_stay("2025-01-01", "2025-02-01", reason: "eviction")]
+  figures = ledger_of(rows).report()[1]
+  expect figures.milestones
+    == [Tally { months: 6, reached: 0, fell_short: 1, lost_contact: 0, too_recent: 0 }]
+  expect figures.nights_housed == 31 and figures.nights_unconfirmed == 0
+}
+
 test "a milestone that was reached before the first year isn't claimed in it" {
   report = ledger_of([closed_stay("2023-01-01", "2024-09-01")]).report()
   expect report.map(figures => figures.period.year) == [none, "2024", "2025"]
