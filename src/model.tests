@@ -403,6 +403,12 @@ test "every figure, and every row of the audit trail, matches the model" (seed: 
   for _ in 0..50 { compare_with_model(draw_world(edit rng)) }
 }
 
+fn expect_same_figures(ledger: Ledger, other: Ledger) {
+  expect other.report() == ledger.report()
+  expect other.spell_parts() == ledger.spell_parts()
+  expect other.findings() == ledger.findings()
+}
+
 test "shuffling or repeating the records changes no figure, spell or finding" (seed: u64) {
   var rng = random.new(seed)
   for _ in 0..20 {
@@ -410,11 +416,26 @@ test "shuffling or repeating the records changes no figure, spell or finding" (s
     var rows = world.rows + world.rows, visits = world.visits + world.visits
     rng.shuffle(edit rows)
     rng.shuffle(edit visits)
-    ledger = ledger_of(world)
-    shuffled = ledger_of(World { ..world, rows, visits })
-    expect shuffled.report() == ledger.report()
-    expect shuffled.spell_parts() == ledger.spell_parts()
-    expect shuffled.findings() == ledger.findings()
+    expect_same_figures(ledger_of(world), ledger_of(World { ..world, rows, visits }))
+  }
+}
+
+// The stays as they'd have been exported on an earlier day.
+fn rows_on(world: World, day: Int) -> List<Row> {
+  world.rows.filter(row => row.start <= day).map(row => if row.end is some(end) and end > day {
+    Row { ..row, end: none, reason: none }
+  } else {
+    row
+  })
+}
+
+test "adding an older export of the stays changes no figure, spell or finding" (seed: u64) {
+  var rng = random.new(seed)
+  for _ in 0..20 {
+    world = draw_world(edit rng)
+    var rows = world.rows + rows_on(world, world.begins + rng.below(world.as_of - world.begins))
+    rng.shuffle(edit rows)
+    expect_same_figures(ledger_of(world), ledger_of(World { ..world, rows }))
   }
 }
 
