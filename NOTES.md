@@ -28,7 +28,8 @@ The spec leaves these open. Each has the answer that the program gives today.
 - A check-in falls in any closed stay of its program that covers its date. It falls in an open stay only
   if that's the latest to have begun in the program, so it doesn't revive an older one that nobody
   closed. Otherwise it's unmatched.
-- If an open and a closed stay begin on one day in one program, the closed one gets the check-ins.
+- If an open and a closed stay begin on one day in one program, the open one is an older copy of it, and
+  is left out.
 - A stay whose move-out is after the cut-off is open, and its reason isn't looked at.
 - A stay that ends on the day it began is ignored. It bridges nothing, and isn't evidence.
 - The stay that ended last sets the gap that may follow. If several ended together, the strictest does.

@@ -93,9 +93,9 @@ Proved, from the records that `Ledger.new` is given to the figures that `report(
 - **People.** Everyone with a record is in the ledger once, with all of their own records and nobody
   else's. It uses the definitions and the cut-off that it was given, and refuses only bad years or a
   reason that has no gap rule.
-- **Stays.** Every stay that had begun is used, unless it ended on the day it began. A closed one runs
-  to its move-out, and an open one to the last check-in that falls in it. Each has its own gap limit.
-  The unmatched check-ins are just those up to the cut-off that fall in no stay.
+- **Stays.** Every stay that had begun is used, unless it ended on the day it began, or is an open copy of
+  a closed one. A closed one runs to its move-out, and an open one to the last check-in that falls in
+  it. Each has its own gap limit. The unmatched check-ins are just those up to the cut-off that fall in no stay.
 - **Years.** Each has the dates that it was given, and has one row. No day is in two rows. Time outside
   the years has a row if anyone has a night housed or an outcome in it.
 - **Nights.** A row's nights housed are, for each person, those that at least one confirmed stay covers,

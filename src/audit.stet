@@ -83,6 +83,10 @@ proof fn spell_matches_the_records(
   claim spell.until <= as_of, has_evidence(stays, check_ins, spell.until, spell.until)
 
   prove every stretch in spell.stretches { history.stretches.has(stretch) }
+  prove every stretch in history.stretches {
+    (any stay in stays { stay.move_in.day_number() == stretch.from })
+      and has_evidence(stays, check_ins, stretch.until, stretch.until)
+  }
 }
 
 spec fn includes(stay: Stay, night: Day) -> Bool {

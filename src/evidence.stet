@@ -11,6 +11,20 @@ pub spec fn check_ins_of(person: Str, check_ins: [CheckIn]) -> [CheckIn] {
   check_ins.filter(check_in => check_in.person == person)
 }
 
+// One person's stays, without the rows that a recorded move-out has made out of date.
+pub spec fn current_stays(stays: [Stay], as_of: Day) -> [Stay] {
+  stays.filter(stay => not is_open_copy(stay, stays, as_of))
+}
+
+pub spec fn is_open_copy(stay: Stay, stays: [Stay], as_of: Day) -> Bool {
+  not is_closed(stay, as_of) and any other in stays {
+    is_counted(other, as_of)
+      and is_closed(other, as_of)
+      and other.program == stay.program
+      and other.move_in.day_number() == stay.move_in.day_number()
+  }
+}
+
 // The stretches are what one person's records confirm: none is made up, and no stay is left out or
 // cut short. Where an open stay was recorded twice, one stretch is enough for both.
 pub spec fn are_confirmed(
@@ -103,14 +117,11 @@ pub spec fn falls_in(check_in: CheckIn, stay: Stay, stays: [Stay], as_of: Day) -
     and (is_closed(stay, as_of) or every other in stays { not replaces(other, stay, day, as_of) })
 }
 
-// An open stay gives way to a later one in its program, and to a closed one that began with it.
+// An open stay gives way to a later one in its program.
 pub spec fn replaces(other: Stay, stay: Stay, day: Int, as_of: Day) -> Bool {
-  began = other.move_in.day_number()
   is_counted(other, as_of)
     and other.program == stay.program
-    and began <= day
-    and (began > stay.move_in.day_number()
-      or (began == stay.move_in.day_number() and is_closed(other, as_of)))
+    and stay.move_in.day_number() < other.move_in.day_number() <= day
 }
 
 pub spec fn is_unmatched(check_in: CheckIn, stays: [Stay], as_of: Day) -> Bool {

@@ -3,7 +3,7 @@ part audit
 
 import time { Date }
 import ./calendar { Day, Period }
-import ./evidence { are_confirmed, has_unknown_reason, is_unmatched }
+import ./evidence { are_confirmed, current_stays, has_unknown_reason, is_unmatched }
 import ./milestones { Cutoff, Months, reported_in }
 import ./nights { are_in_order, housed_between, is_housed }
 import ./spells { Spell, are_parted }
@@ -61,8 +61,9 @@ pub spec fn History.rests_on(
 ) -> Bool {
   opaque
 
-  are_confirmed(@stretches, own_stays, check_ins, gaps, as_of)
-    and @unmatched == check_ins.filter(check_in => is_unmatched(check_in, own_stays, as_of))
+  current = current_stays(own_stays, as_of)
+  are_confirmed(@stretches, current, check_ins, gaps, as_of)
+    and @unmatched == check_ins.filter(check_in => is_unmatched(check_in, current, as_of))
 }
 
 pub fn History.nights_housed(self, period: Period) -> Int {

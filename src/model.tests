@@ -98,9 +98,16 @@ fn draw_world(edit rng: random.Rng) -> World {
 }
 
 fn real_rows(world: World, person: Str) -> List<Row> {
-  world.rows.filter(
+  rows = world.rows.filter(
     row => row.person == person and row.start <= world.as_of and row.end != row.start
   )
+
+  // A move-out settles every open row that has the same program and start.
+  closed = rows.filter(row => row.end is some(end) and end <= world.as_of)
+  rows.filter(row => {
+    closed.has(row)
+      or not closed.any(other => other.program == row.program and other.start == row.start)
+  })
 }
 
 fn known_stays(world: World, person: Str) -> List<Known> {
@@ -117,12 +124,10 @@ fn known_stays(world: World, person: Str) -> List<Known> {
 
     var last = row.start
     for day in row.start..=world.as_of {
-      is_replaced = rows.any(other => {
-        is_closed = other.end is some(end) and end <= world.as_of
-        other.program == row.program and other.start == day and (day > row.start or is_closed)
-      })
+      if rows.any(other => other.program == row.program and row.start < other.start == day) {
+        break
+      }
 
-      if is_replaced { break }
       if world.visits.has(Visit { person, program: row.program, day }) { last = day }
     }
 

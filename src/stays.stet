@@ -6,8 +6,8 @@ import json { Json }
 import time { Date }
 import ./calendar { Day, earliest_day }
 import ./evidence {
-  are_confirmed, falls_in, has_unknown_reason, is_all_of, is_backed, is_closed, is_counted,
-  is_stretch_of, is_unmatched,
+  are_confirmed, current_stays, falls_in, has_unknown_reason, is_all_of, is_backed, is_closed,
+  is_counted, is_open_copy, is_stretch_of, is_unmatched,
 }
 
 pub type Id = Text where not it.is_blank(), "can't be blank"
@@ -62,17 +62,50 @@ pub data Confirmed {
   unmatched: List<CheckIn>,  // These fell in no stay, so they're evidence of nothing.
 }
 
+// Leaves out each open stay that's also listed with its move-out, as happens when exports of
+// different dates are joined.
+fn without_open_copies(stays: [Stay], as_of: Day) -> List<Stay> {
+  claim result == current_stays(stays, as_of)
+
+  var finished = Set<(Text, Day)>()
+  for at, stay in stays {
+    invariant every key: (Text, Day) {
+      finished.has(key) == any done in stays[..at] {
+        is_counted(done, as_of)
+          and is_closed(done, as_of)
+          and done.program == key.0
+          and done.move_in.day_number() == key.1
+      }
+    }
+
+    if has_begun(stay, as_of) and left_on(stay, as_of) is not none {
+      finished.add((stay.program, stay.move_in.day_number()))
+    }
+  }
+
+  prove every stay in stays {
+    is_open_copy(stay, stays, as_of)
+      == (not is_closed(stay, as_of) and finished.has((stay.program, stay.move_in.day_number())))
+  }
+
+  stays.filter(stay => {
+    left_on(stay, as_of) is not none or not finished.has((stay.program, stay.move_in.day_number()))
+  })
+}
+
 // Works out what one person's records confirm, from those that are dated `as_of` or earlier.
-pub fn confirm(stays: [Stay], check_ins: [CheckIn], gaps: GapRules, as_of: Day) -> Confirmed {
-  claim fails == has_unknown_reason(stays, gaps, as_of)
+pub fn confirm(listed: [Stay], check_ins: [CheckIn], gaps: GapRules, as_of: Day) -> Confirmed {
+  spec current = current_stays(listed, as_of)
+  claim fails == has_unknown_reason(listed, gaps, as_of)
   claim if succeeds {
-    are_confirmed(result.stretches, stays, check_ins, gaps, as_of)
+    are_confirmed(result.stretches, current, check_ins, gaps, as_of)
   }
 
   claim if succeeds {
-    result.unmatched == check_ins.filter(check_in => is_unmatched(check_in, stays, as_of))
+    result.unmatched == check_ins.filter(check_in => is_unmatched(check_in, current, as_of))
   }
 
+  stays = without_open_copies(listed, as_of)
   begun = in_sequence(stays, as_of)
   move_outs = last_move_outs(begun, as_of)
   var stretches = List<Stretch>(), unmatched = List<CheckIn>()
@@ -116,14 +149,14 @@ pub fn confirm(stays: [Stay], check_ins: [CheckIn], gaps: GapRules, as_of: Day) 
   Confirmed { stretches, unmatched }
 }
 
-// The stays that had begun, in order of program and move-in. Where stays begin together, the one
-// known to last longest comes last.
+// The stays that had begun, in order of program and move-in.
 fn in_sequence(stays: [Stay], as_of: Day) -> List<Stay> {
+  proved require every stay in stays { not is_open_copy(stay, stays, as_of) }
   claim is_sequence_of(result, stays, as_of)
 
-  stays.filter(stay => has_begun(stay, as_of)).sorted_by(stay => {
-    (stay.program[..], stay.move_in.day_number(), left_on(stay, as_of) else Int.min_value())
-  })
+  stays
+    .filter(stay => has_begun(stay, as_of))
+    .sorted_by(stay => (stay.program[..], stay.move_in.day_number()))
 }
 
 // A move-out after `as_of` is only a plan, so the stay is still open.
@@ -148,7 +181,7 @@ fn without_check_ins(stay: Stay, gaps: GapRules, as_of: Day) -> Stretch {
 
 // For each stay, the last move-out from it or from an earlier stay in its program.
 fn last_move_outs(sorted: [Stay], as_of: Day) -> List<Int> {
-  proved require are_in_sequence(sorted, as_of)
+  proved require are_in_sequence(sorted)
   claim result.size == sorted.size, are_last_move_outs(result, sorted, as_of)
 
   var move_outs = List<Int>()

@@ -65,4 +65,12 @@ test "an open copy of a closed stay doesn't outlast it" {
   stays = [closed_stay("2025-01-01", "2025-02-01"), open_stay("2025-01-01")]
   confirmed = at_midyear(each(copy stays[..], stays.reversed()), [seen("2025-03-01")])
   expect confirmed.unmatched == [seen("2025-03-01")]
+  expect confirmed.stretches == [closed("2025-01-01", "2025-02-01")]
+}
+
+test "an open stay isn't a copy of one in another program, or of one with no nights" {
+  other =
+    each(closed_stay("2025-01-01", "2025-02-01", "rooms"), closed_stay("2025-01-01", "2025-01-01"))
+  confirmed = at_midyear([open_stay("2025-01-01"), other], [seen("2025-03-01")])
+  expect confirmed.stretches.has(open("2025-01-01", "2025-03-01"))
 }

@@ -7,22 +7,19 @@ spec fn is_sequence_of(sorted: [Stay], stays: [Stay], as_of: Day) -> Bool {
     and (every stay in stays {
       if is_counted(stay, as_of) { sorted.has(stay) }
     })
-    and are_in_sequence(sorted, as_of)
+    and (every stay in stays { not is_open_copy(stay, stays, as_of) })
+    and are_in_sequence(sorted)
 }
 
-spec fn are_in_sequence(sorted: [Stay], as_of: Day) -> Bool {
+spec fn are_in_sequence(sorted: [Stay]) -> Bool {
   every j in 0..sorted.size {
-    every i in 0..j { may_precede(sorted[i], sorted[j], as_of) }
+    every i in 0..j { may_precede(sorted[i], sorted[j]) }
   }
 }
 
-spec fn may_precede(a: Stay, b: Stay, as_of: Day) -> Bool {
+spec fn may_precede(a: Stay, b: Stay) -> Bool {
   if a.program != b.program { return a.program < b.program }
-  if a.move_in.day_number() != b.move_in.day_number() {
-    return a.move_in.day_number() < b.move_in.day_number()
-  }
-
-  (left_on(a, as_of) else Int.min_value()) <= (left_on(b, as_of) else Int.min_value())
+  a.move_in.day_number() <= b.move_in.day_number()
 }
 
 // `move_outs` has the last move-out so far in the program, for as many stays as it goes.
