@@ -55,6 +55,16 @@ test "an eviction is still a failure if the stay is also listed from before it e
   expect figures.nights_housed == 31 and figures.nights_unconfirmed == 0
 }
 
+test "someone who was just seen where they have an open stay hasn't failed or lost contact" {
+  // The short stay is in a spell of its own, or in the open stay's.
+  last_confirmed = each("2025-02-01", "2025-02-28")
+  rows = [open_stay("2025-01-01"), closed_stay("2025-03-01", "2025-03-05")]
+  ledger = ledger_of(rows, [seen(last_confirmed), seen("2026-01-31")])
+  expect ledger.report()[1].milestones
+    == [Tally { months: 6, reached: 0, fell_short: 0, lost_contact: 0, too_recent: 1 }]
+  expect ledger.unmatched_check_ins() == [seen("2026-01-31")]
+}
+
 test "a milestone that was reached before the first year isn't claimed in it" {
   report = ledger_of([closed_stay("2023-01-01", "2024-09-01")]).report()
   expect report.map(figures => figures.period.year) == [none, "2024", "2025"]
