@@ -466,3 +466,31 @@ test "the audit trail adds up to the report, and claims nothing twice or early" 
     expect row.milestone_date is some(due) and due <= row.last_evidence <= to_date(world.as_of)
   }
 }
+
+test "nobody has failed or lost contact who was just seen where they have an open stay" (
+  seed: u64,
+) {
+  var rng = random.new(seed)
+  for _ in 0..50 {
+    world = draw_world(edit rng)
+    for finding in ledger_of(world).findings() {
+      if finding.outcome is :reached | :too_recent { continue }
+
+      rows = real_rows(world, finding.person)
+      for visit in world.visits {
+        is_recent = world.as_of - world.lost_after <= visit.day <= world.as_of
+        if visit.person != finding.person or not is_recent { continue }
+
+        // A visit keeps nothing open if a finished stay explains it, or a later spell might.
+        there = rows.filter(row => row.program == visit.program)
+        if there.any(row => row.end is some(end) and row.start <= visit.day <= end <= world.as_of) {
+          continue
+        }
+
+        if there.any(row => to_date(row.start) > finding.last_evidence) { continue }
+
+        expect there.all(row => row.end is some(end) and end <= world.as_of)
+      }
+    }
+  }
+}
