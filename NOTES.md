@@ -28,14 +28,16 @@ The spec leaves these open. Each has the answer that the program gives today.
 - A check-in falls in any closed stay of its program that covers its date. It falls in an open stay only
   if that's the latest to have begun in the program, so it doesn't revive an older one that nobody
   closed. Otherwise it's unmatched.
+- An unmatched check-in isn't evidence. But it counts as contact for an open stay that had begun in its
+  program, so that stay's spell is too recent for another `lost_after_days`.
 - If an open and a closed stay begin on one day in one program, the open one is an older copy of it, and
   is left out.
 - A stay whose move-out is after the cut-off is open, and its reason isn't looked at.
 - A stay that ends on the day it began is ignored. It bridges nothing, and isn't evidence.
 - The stay that ended last sets the gap that may follow. If several ended together, the strictest does.
   After an open stay, the gap is `max_nights` from its last evidence.
-- A spell is also too recent while an earlier spell has an open stay that's still in contact, since the
-  next check-in could join the two.
+- A spell is also too recent while an earlier spell has an open stay that's still in contact, since its
+  next check-in or its move-out could join the two.
 - If a month is too short for a milestone's day, its last day is used: August 31 gives February 28 or 29.
 - Unconfirmed nights run to the cut-off even if contact is lost, and a bridged night may be one too.
 - Years may be of any length and in any order, but can't overlap or share a name. Time before, between

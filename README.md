@@ -24,13 +24,13 @@ prints
     2025/26       6        1           0             1           1
     2025/26      12        1           1             1           1
 
-    Check-ins that fell in no stay, and weren't used: 1
+    Check-ins that fell in no stay, and weren't used as evidence: 1
 
 `--as-of` is the last day that the records are complete for, and nothing dated later is used. A night
 is confirmed on a later day, so choose a date after the year's last day.
 
 For an auditor, `--show spells` and `--show outcomes` print the rows behind the figures as CSV, and
-`--show unmatched` lists the check-ins that weren't used. The exit code is 1 for wrong input, 2 for a
+`--show unmatched` lists the check-ins that fell in no stay. The exit code is 1 for wrong input, 2 for a
 wrong option or a file that can't be read, and 3 if the output was lost.
 
 ## What it takes
@@ -47,13 +47,13 @@ wrong option or a file that can't be read, and 3 if the output was lost.
 ## How it judges
 *Evidence* is a move-in, a check-in or a recorded move-out. An open stay provides nights up to its last
 evidence, and the nights since then are *unconfirmed*. A milestone's date is that many calendar months
-after the spell's first day.
+after the spell's first day. *Contact* is evidence, or an unmatched check-in where they have an open stay.
 
 | Outcome | When | Reported in the year of |
 |-|-|-|
 | Reached | The spell has evidence on or after the milestone's date | the milestone's date |
 | Fell short | Every stay in the spell ended before then, and it's too late to bridge the gap | its last evidence |
-| Lost contact | The spell has an open stay, and no evidence for more than `lost_after_days` | its last evidence |
+| Lost contact | The spell has an open stay, and no contact for more than `lost_after_days` | its last evidence |
 | Too recent | They're still in contact, or could still come back in time | its last evidence |
 
 Each year counts a person once for each milestone, by their latest spell that it reports. Once they've

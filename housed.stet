@@ -180,7 +180,7 @@ pub fn Ledger.report(self) -> List<Figures> {
   worth_showing(rows)
 }
 
-// The check-ins that fell in no stay. They count for nothing, and usually point to a wrong record.
+// The check-ins that fell in no stay. They confirm no night, and usually point to a wrong record.
 pub fn Ledger.unmatched_check_ins(self) -> List<CheckIn> {
   @people.flat_map(
     person => person.unmatched.sorted_by(check_in => (check_in.date, check_in.program[..]))

@@ -15,7 +15,7 @@ pub fn report(ledger: Ledger) -> Text {
 
   unused = ledger.unmatched_check_ins().size
   if unused > 0 {
-    text.add("\nCheck-ins that fell in no stay, and weren't used: {unused}\n")
+    text.add("\nCheck-ins that fell in no stay, and weren't used as evidence: {unused}\n")
   }
 
   text

@@ -35,7 +35,8 @@ test "each figure is under its own heading" {
 
 test "every unmatched check-in is counted and listed, in order of date" {
   ledger = ledger_of([], [seen("2025-03-01"), seen("2025-02-01", "rooms"), seen("2025-03-01")])
-  expect report(ledger).ends_with("\nCheck-ins that fell in no stay, and weren't used: 3\n")
+  expect report(ledger)
+    .ends_with("\nCheck-ins that fell in no stay, and weren't used as evidence: 3\n")
   expect unmatched(ledger).lines()[1..]
     == ["p1,rooms,2025-02-01", "p1,flats,2025-03-01", "p1,flats,2025-03-01"]
 }

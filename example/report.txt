@@ -10,4 +10,4 @@ Year     Months  Reached  Fell short  Lost contact  Too recent
 2025/26       6        1           0             1           1
 2025/26      12        1           1             1           1
 
-Check-ins that fell in no stay, and weren't used: 1
+Check-ins that fell in no stay, and weren't used as evidence: 1

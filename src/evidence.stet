@@ -54,6 +54,7 @@ pub spec fn is_backed(
   as_of: Day,
 ) -> Bool {
   is_stretch_of(stretch, stay, gaps, as_of)
+    and has_last_stray(stretch, stay, stays, check_ins, as_of)
     and (not stretch.is_open or stretch.until == stretch.from or any check_in in check_ins {
       falls_in(check_in, stay, stays, as_of) and check_in.date.day_number() == stretch.until
     })
@@ -68,12 +69,14 @@ pub spec fn is_all_of(
   gaps: GapRules,
   as_of: Day,
 ) -> Bool {
-  is_stretch_of(stretch, stay, gaps, as_of) and every check_in in check_ins {
-    if falls_in(check_in, stay, stays, as_of) { check_in.date.day_number() <= stretch.until }
-  }
+  is_stretch_of(stretch, stay, gaps, as_of)
+    and has_last_stray(stretch, stay, stays, check_ins, as_of)
+    and every check_in in check_ins {
+      if falls_in(check_in, stay, stays, as_of) { check_in.date.day_number() <= stretch.until }
+    }
 }
 
-// All that a stay settles about its stretch, which is everything but where an open one ends.
+// All that a stay settles about its stretch, without its check-ins.
 pub spec fn is_stretch_of(stretch: Stretch, stay: Stay, gaps: GapRules, as_of: Day) -> Bool {
   is_counted(stay, as_of)
     and stretch.from == stay.move_in.day_number()
@@ -127,4 +130,30 @@ pub spec fn replaces(other: Stay, stay: Stay, day: Int, as_of: Day) -> Bool {
 pub spec fn is_unmatched(check_in: CheckIn, stays: [Stay], as_of: Day) -> Bool {
   check_in.date.day_number() <= as_of
     and every stay in stays { not falls_in(check_in, stay, stays, as_of) }
+}
+
+// Only an open stretch has one: the last unmatched check-in in its program since it began.
+spec fn has_last_stray(
+  stretch: Stretch,
+  stay: Stay,
+  stays: [Stay],
+  check_ins: [CheckIn],
+  as_of: Day,
+) -> Bool {
+  (every check_in in check_ins {
+    if stretch.is_open and is_stray_after(check_in, stay, stays, as_of) {
+      stretch.last_stray is some(day) and check_in.date.day_number() <= day
+    }
+  })
+    and (stretch.last_stray is none
+      or (stretch.is_open and any check_in in check_ins {
+        is_stray_after(check_in, stay, stays, as_of)
+          and stretch.last_stray == check_in.date.day_number()
+      }))
+}
+
+spec fn is_stray_after(check_in: CheckIn, stay: Stay, stays: [Stay], as_of: Day) -> Bool {
+  check_in.program == stay.program
+    and check_in.date.day_number() >= stay.move_in.day_number()
+    and is_unmatched(check_in, stays, as_of)
 }

@@ -123,7 +123,11 @@ spec fn outcome_of(spells: [Spell], at: Int, months: Months, cutoff: Cutoff) -> 
 
 spec fn is_unfinished(spell: Spell, cutoff: Cutoff) -> Bool {
   silence = cutoff.as_of - spell.until
-  if spell.has_open_stay { silence <= cutoff.lost_after_days } else { silence < spell.max_gap }
+  if not spell.has_open_stay { return silence < spell.max_gap }
+
+  silence <= cutoff.lost_after_days or any stretch in spell.stretches {
+    stretch.last_stray is some(seen) and cutoff.as_of - seen <= cutoff.lost_after_days
+  }
 }
 
 // Judges each spell in turn, up to the first that reaches the milestone.
@@ -162,12 +166,14 @@ fn attempts(spells: [Spell], months: Months, cutoff: Cutoff) -> List<Attempt> {
 }
 
 fn may_go_on(spell: Spell, cutoff: Cutoff) -> Bool {
-  if spell.has_open_stay {
-    cutoff.as_of - spell.until <= cutoff.lost_after_days
-  } else {
-    spell.bridges_to(cutoff.as_of + 1)
-  }
+  if not spell.has_open_stay { return spell.bridges_to(cutoff.as_of + 1) }
+
+  // An unmatched check-in confirms no night, but it may be for an open stay in its program.
+  cutoff.is_recent(spell.until)
+    or spell.stretches.any(stretch => stretch.last_stray is some(seen) and cutoff.is_recent(seen))
 }
+
+fn Cutoff.is_recent(self, day: Day) -> Bool { @as_of - day <= @lost_after_days }
 
 table unreached(is_waiting: Bool, has_open_stay: Bool) -> Outcome {
   true  | _     => :too_recent

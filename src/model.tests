@@ -29,9 +29,10 @@ data World {
   milestones: List<Int>,
 }
 
-// What's known of one stay. `last` is the day of its last evidence.
-data Known { start: Int, last: Int, gap: Int, is_open: Bool }
-data Run { start: Int, last: Int, gap: Int, has_open: Bool }
+// What's known of one stay. `last` is the day of its last evidence. An open one is in touch if its
+// program has a recent visit, since it began, that's unmatched.
+data Known { start: Int, last: Int, gap: Int, is_open: Bool, is_in_touch: Bool = false }
+data Run { start: Int, last: Int, gap: Int, has_open: Bool, is_in_touch: Bool = false }
 data Person { name: Text, known: List<Known>, runs: List<Run> }
 
 // A period, and those of its days on which anything can have happened.
@@ -112,6 +113,9 @@ fn real_rows(world: World, person: Str) -> List<Row> {
 
 fn known_stays(world: World, person: Str) -> List<Known> {
   rows = real_rows(world, person)
+  recent_strays = unmatched(world).filter(
+    stray => stray.person == person and stray.date >= to_date(world.as_of - world.lost_after)
+  )
   rows.map(row => {
     if row.end is some(end) and end <= world.as_of {
       return Known {
@@ -131,7 +135,9 @@ fn known_stays(world: World, person: Str) -> List<Known> {
       if world.visits.has(Visit { person, program: row.program, day }) { last = day }
     }
 
-    Known { start: row.start, last, gap: world.usual_gap, is_open: true }
+    is_in_touch =
+      recent_strays.any(stray => stray.program == row.program and stray.date >= to_date(row.start))
+    Known { start: row.start, last, gap: world.usual_gap, is_open: true, is_in_touch }
   })
 }
 
@@ -181,6 +187,7 @@ fn runs(world: World, known: [Known]) -> List<Run> {
     current.last = day
     current.gap = present.map(stay => stay.gap).min() else panic("there's a stay")
     if present.any(stay => stay.is_open) { current.has_open = true }
+    if present.any(stay => stay.is_in_touch) { current.is_in_touch = true }
   }
 
   found
@@ -215,7 +222,8 @@ fn outcome(world: World, all_runs: [Run], months: Int, span: Span) -> (Run, Outc
     if not (span.first <= run.last <= span.last) { continue }
 
     is_in_contact = all_runs[..at + 1].any(
-      other => other.has_open and world.as_of - other.last <= world.lost_after
+      other => other.is_in_touch
+        or (other.has_open and world.as_of - other.last <= world.lost_after)
     )
     kind: Outcome = if is_in_contact {
       :too_recent

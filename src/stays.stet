@@ -55,11 +55,17 @@ fn GapRules.max_gap_after(self, stay: Stay) -> Count fails UnknownReason {
 
 // The part of a stay that the records confirm: the nights from `from` up to, but not including,
 // `until`, which is the day of its last evidence. It's open if no move-out is known.
-pub data Stretch { from: Day, until: Day, max_gap: Count, is_open: Bool } where from <= until
+pub data Stretch {
+  from: Day,
+  until: Day,
+  max_gap: Count,
+  is_open: Bool,
+  last_stray: Day? = none,  // If it's open, its program's last unmatched check-in since it began.
+} where from <= until
 
 pub data Confirmed {
   stretches: List<Stretch>,
-  unmatched: List<CheckIn>,  // These fell in no stay, so they're evidence of nothing.
+  unmatched: List<CheckIn>,  // These fell in no stay, so they confirm no night.
 }
 
 // Leaves out each open stay that's also listed with its move-out, as happens when exports of
@@ -107,15 +113,22 @@ pub fn confirm(listed: [Stay], check_ins: [CheckIn], gaps: GapRules, as_of: Day)
 
   stays = without_open_copies(listed, as_of)
   begun = in_sequence(stays, as_of)
-  move_outs = last_move_outs(begun, as_of)
-  var stretches = List<Stretch>(), unmatched = List<CheckIn>()
+  unmatched = find_unmatched(begun, check_ins, as_of)
+  proof same_stays_match(begun, stays, check_ins, as_of)
+  last_strays = last_in_each_program(unmatched)
+  var stretches = List<Stretch>()
   for at, stay in begun {
     invariant stretches.size == at
-    invariant every i, stretch in stretches {
-      is_backed(stretch, begun[i], stays, check_ins, gaps, as_of)
+    invariant every i, made in stretches {
+      is_backed(made, begun[i], stays, check_ins, gaps, as_of)
     }
 
-    stretches.push(without_check_ins(stay, gaps, as_of))
+    var stretch = without_check_ins(stay, gaps, as_of)
+    if stretch.is_open and last_strays.get(stay.program) is some(day) and day >= stretch.from {
+      stretch.last_stray = day
+    }
+
+    stretches.push(stretch)
   }
 
   for done, check_in in check_ins {
@@ -131,17 +144,12 @@ pub fn confirm(listed: [Stay], check_ins: [CheckIn], gaps: GapRules, as_of: Day)
       }
     }
 
-    invariant unmatched == check_ins[..done].filter(earlier => is_unmatched(earlier, stays, as_of))
-
     day = check_in.date.day_number()
     if day > as_of { continue }
 
     proof finds_its_stay(begun, stays, check_in, as_of)
-    proof finds_finished_stays(begun, move_outs, stays, check_in, as_of)
-    match latest_stay(begun, check_in) {
-      some(at) if stretches[at].is_open => stretches[at].until = max(stretches[at].until, day)
-      some(at) if day <= move_outs[at] => {}  // A finished stay already has its night.
-      else => unmatched.push(check_in)
+    if latest_stay(begun, check_in) is some(at) and stretches[at].is_open {
+      stretches[at].until = max(stretches[at].until, day)
     }
   }
 
@@ -177,6 +185,44 @@ fn without_check_ins(stay: Stay, gaps: GapRules, as_of: Day) -> Stretch {
   } else {
     Stretch { from, until: from, max_gap: gaps.max_nights, is_open: true }
   }
+}
+
+fn find_unmatched(sorted: [Stay], check_ins: [CheckIn], as_of: Day) -> List<CheckIn> {
+  proved require is_sequence_of(sorted, sorted, as_of)
+  claim result == check_ins.filter(check_in => is_unmatched(check_in, sorted, as_of))
+
+  move_outs = last_move_outs(sorted, as_of)
+  var unmatched = List<CheckIn>()
+  for done, check_in in check_ins {
+    invariant unmatched == check_ins[..done].filter(earlier => is_unmatched(earlier, sorted, as_of))
+
+    day = check_in.date.day_number()
+    if day > as_of { continue }
+
+    proof finds_its_stay(sorted, sorted, check_in, as_of)
+    proof finds_finished_stays(sorted, move_outs, sorted, check_in, as_of)
+    is_matched = latest_stay(sorted, check_in) is some(at)
+      and (left_on(sorted[at], as_of) is none or day <= move_outs[at])
+    if not is_matched { unmatched.push(check_in) }
+  }
+
+  unmatched
+}
+
+fn last_in_each_program(check_ins: [CheckIn]) -> Map<Text, Day> {
+  claim every program: Text { is_last_of(result.get(program), program, check_ins) }
+
+  var last_days = Map<Text, Day>()
+  for done, check_in in check_ins {
+    invariant every program: Text {
+      is_last_of(last_days.get(program), program, check_ins[..done])
+    }
+
+    day = check_in.date.day_number()
+    last_days[check_in.program] = max(day, last_days.get(check_in.program) else day)
+  }
+
+  last_days
 }
 
 // For each stay, the last move-out from it or from an earlier stay in its program.

@@ -138,3 +138,23 @@ proof fn copies_share_check_ins(
   finds_its_stay(sorted, stays, one, as_of)
   finds_its_stay(sorted, stays, other, as_of)
 }
+
+proof fn same_stays_match(sorted: [Stay], stays: [Stay], check_ins: [CheckIn], as_of: Day) {
+  require is_sequence_of(sorted, stays, as_of)
+  claim check_ins.filter(check_in => is_unmatched(check_in, sorted, as_of))
+    == check_ins.filter(check_in => is_unmatched(check_in, stays, as_of))
+
+  prove every check_in in check_ins {
+    is_unmatched(check_in, sorted, as_of) == is_unmatched(check_in, stays, as_of)
+  }
+}
+
+// `last` is the day of the last of these check-ins in the program, or none if it has none.
+spec fn is_last_of(last: Day?, program: Str, check_ins: [CheckIn]) -> Bool {
+  (every check_in in check_ins {
+    if check_in.program == program { last is some(day) and check_in.date.day_number() <= day }
+  })
+    and (last is none or any check_in in check_ins {
+      check_in.program == program and last == check_in.date.day_number()
+    })
+}
