@@ -7,13 +7,24 @@ The spec leaves these open. Each has the answer that the program gives today.
    check-ins, or move-out dates are sometimes guessed, the figure for "reached" is too high.
 2. **Which year claims a milestone?** The one that holds the milestone's date, even if the evidence
    came in a later year. Each run works out every year afresh and knows nothing of what was
-   published, so newer records can change an earlier year, or move a claim into one.
+   published, so newer records can change an earlier year, or move a claim into one. A later cut-off
+   can only move a claim earlier. A correction can move it later, and then two reports would have it.
 3. **Can a person reach the same milestone twice?** No. Only the first time is claimed, and their
    later spells aren't judged against that milestone.
 4. **Does a bridged gap put the milestone's date back?** No. The date is in calendar months from the
-   spell's first day, so generous gaps let a spell with few nights reach it.
+   spell's first day, so generous gaps let a spell with few nights reach it. With gaps of 60, four can.
 5. **How many nights has a stay with no move-out provided?** Those before its last check-in. The
-   nights since then are shown apart, as unconfirmed.
+   nights since then are shown apart, as unconfirmed. One check-in confirms all the nights before it,
+   even after two years of silence. The alternative is to end the stay once contact is lost.
+6. **Does a new move-in end an open stay in the same program?** It stops that stay's check-ins, unless
+   the new stay had no nights. So a tenant who has four nights in a respite room gets no more nights and
+   no milestone until their move-out is recorded. The alternative is to give later check-ins back to the
+   open stay, but then one stray check-in could claim years for a stay that nobody closed.
+7. **Should a stay that nobody closed keep a later exit from being a failure?** In its own spell it does,
+   so an eviction there is "lost contact". In a later spell it does only while it's in contact, so that
+   "fell short" can be overturned by its move-out. Either could follow the other's rule.
+8. **What if a stay is listed with two move-outs?** The later one counts, even if the earlier one was a
+   correction. The alternative is to refuse the records.
 
 ## Rules that must always hold
 1. A person's night counts once, however many programs housed them, and in only one year.

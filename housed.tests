@@ -99,3 +99,55 @@ test "records may run to both ends of the calendar" {
   expect ledger.findings().map(row => (row.outcome, row.milestone_date))
     == [(:reached, date("0000-07-01")), (:too_recent, none)]
 }
+
+// The rest of this file holds today's answers to the open questions in NOTES.md.
+
+fn outcomes_of(ledger: Ledger) -> List<Outcome> { ledger.findings().map(row => row.outcome) }
+
+fn all_nights_housed(ledger: Ledger) -> Int { ledger.report().sum(row => row.nights_housed) }
+
+test "a later stay in the program stops an open one's check-ins, unless it had no nights" {
+  (left, nights, outcome) =
+    each(("2025-03-05", 4, Outcome.too_recent), ("2025-03-01", 364, Outcome.reached))
+  ledger =
+    ledger_of([open_stay("2025-01-01"), closed_stay("2025-03-01", left)], [seen("2025-12-31")])
+  expect all_nights_housed(ledger) == nights and outcomes_of(ledger) == [outcome]
+}
+
+test "an open stay's move-out can overturn a later spell's failure" {
+  rows = [closed_stay("2025-01-01", "2025-08-01"), closed_stay("2025-02-01", "2025-02-05")]
+  (as_of, outcome) = each(
+    ("2025-03-01", Outcome.too_recent),
+    ("2025-06-01", Outcome.fell_short),
+    ("2025-09-01", Outcome.reached),
+  )
+  expect outcomes_of(Ledger(two_years(), rows, [], date(as_of))) == [outcome]
+}
+
+test "an eviction is lost contact if another stay in its spell was never closed" {
+  rows = [
+    open_stay("2025-01-01", "hostel"),
+    closed_stay("2025-01-03", "2025-03-01", reason: "eviction"),
+  ]
+  expect outcomes_of(ledger_of(rows)) == [:lost_contact]
+}
+
+test "if a stay is listed with two move-outs, the later one counts" {
+  rows = [
+    closed_stay("2025-01-01", "2025-02-01", reason: "eviction"),
+    closed_stay("2025-01-01", "2025-12-01"),
+  ]
+  expect all_nights_housed(ledger_of(rows)) == 334 and outcomes_of(ledger_of(rows)) == [:reached]
+}
+
+test "one check-in confirms every night before it, however long the silence" {
+  ledger = ledger_of([open_stay("2024-01-01")], [seen("2025-12-01")])
+  expect all_nights_housed(ledger) == 700 and outcomes_of(ledger) == [:reached]
+}
+
+test "bridged gaps can carry a spell of few nights to a milestone" {
+  rows = ["01", "03", "05", "07"].map(
+    month => closed_stay("2025-{month}-01", "2025-{month}-02", reason: "hospital")
+  )
+  expect all_nights_housed(ledger_of(rows)) == 4 and outcomes_of(ledger_of(rows)) == [:reached]
+}

@@ -502,3 +502,28 @@ test "nobody has failed or lost contact who was just seen where they have an ope
     }
   }
 }
+
+// Otherwise two annual reports, each right on its day, could both claim one milestone.
+test "a later cut-off never takes back a night or a claim, or moves a claim later" (seed: u64) {
+  var rng = random.new(seed)
+  for _ in 0..20 {
+    world = draw_world(edit rng)
+    as_of = world.begins + rng.below(world.as_of - world.begins)
+    earlier = ledger_of(World { ..world, as_of })
+    later = ledger_of(world)
+    for before in earlier.report() {
+      expect before.nights_housed == 0 or later.report().any(after => {
+        after.period == before.period and after.nights_housed >= before.nights_housed
+      })
+    }
+
+    for before in earlier.findings().filter(row => row.outcome is :reached) {
+      expect later.findings().any(after => {
+        (after.person, after.months, after.outcome)
+            == (before.person, before.months, before.outcome)
+          and after.spell_start <= before.spell_start
+          and after.period.first <= before.period.first
+      })
+    }
+  }
+}
