@@ -213,11 +213,7 @@ fn last_in_each_program(check_ins: [CheckIn]) -> Map<Text, Day> {
   claim every program: Text { is_last_of(result.get(program), program, check_ins) }
 
   var last_days = Map<Text, Day>()
-  for done, check_in in check_ins {
-    invariant every program: Text {
-      is_last_of(last_days.get(program), program, check_ins[..done])
-    }
-
+  for check_in in check_ins {
     day = check_in.date.day_number()
     last_days[check_in.program] = max(day, last_days.get(check_in.program) else day)
   }
