@@ -93,9 +93,10 @@ Proved, from the records that `Ledger.new` is given to the figures that `report(
 - **People.** Everyone with a record is in the ledger once, with all of their own records and nobody
   else's. It uses the definitions and the cut-off that it was given, and refuses only bad years or a
   reason that has no gap rule.
-- **Stays.** Every stay that had begun is used, unless it ended on the day it began, or is an open copy of
-  a closed one. A closed one runs to its move-out, and an open one to the last check-in that falls in
-  it. Each has its own gap limit. The unmatched check-ins are just those up to the cut-off that fall in no stay.
+- **Stays.** Every stay that had begun is used, unless it ended on the day it began, or is an open copy
+  of a closed one. A closed one runs to its move-out, and an open one to its last check-in before any
+  later move-in in its program. Each has its own gap limit. The unmatched check-ins are just those up to
+  the cut-off that are in neither kind of stay, so none is from during a closed stay in its program.
 - **Years.** Each has the dates that it was given, and has one row. No day is in two rows. Time outside
   the years has a row if anyone has a night housed or an outcome in it.
 - **Nights.** A row's nights housed are, for each person, those that at least one confirmed stay covers,
@@ -109,23 +110,26 @@ Proved, from the records that `Ledger.new` is given to the figures that `report(
   rows' "reached" add up to the number of people who ever reached it, so nobody is claimed twice.
 - **Other outcomes.** Each row counts a person at most once for a milestone, with the outcome that the
   table above and NOTES.md give their latest spell in it. A spell never falls short if it has an open
-  stay or could still be bridged, and is never lost while it has recent evidence.
+  stay or could still be bridged, and is never lost while it has recent contact.
 
-The proofs are about one report, and take the records as true. They don't show that a claim stays in its
-year when newer records arrive, or that a call never panics. They judge the code by the definitions in
-src/evidence.stet, src/figures.stet and the other `spec fn`s, and src/audit.stet checks those against
-the bare records.
+The proofs are about one report, and take the records and their ids as true. They don't show that a
+call never panics, and a claim needn't stay in its year when newer records arrive. They judge the code by
+the definitions in src/evidence.stet, src/figures.stet and the other `spec fn`s. src/audit.stet checks
+the nights housed, the milestones reached and the unmatched check-ins against the bare records.
 
 Only tested, by examples and against a model that walks the calendar a day at a time, with drawn
 records, years, gap limits, contact limits and milestones of up to 13 months:
 - Bridged and unconfirmed nights, and the rows outside the years that have nothing else.
 - Every row and date of `spell_parts()` and `findings()`, and that they add up to the report.
 - That `unmatched_check_ins()` lists each person's, in order.
-- That shuffling or repeating the records changes no figure, spell or finding.
+- That shuffling or repeating the records, or adding an older export of the stays, changes no figure,
+  spell or finding.
+- That a later cut-off never takes back a night or a claim, or moves a claim to a later year.
 
 Checked at run time, whenever a record is read or made: an id or a year's name isn't blank, a move-out
 isn't before its move-in, a reason has a move-out, no limit is negative and a milestone is at least a
 month.
 
-Reading, printing and the exit codes are tested by examples. A report on 200,000 people, with 1.8 million records, took
-about a second and 700 MB.
+Reading, printing and the exit codes are tested by examples, and a script adds the library to a new
+project and runs the example above. A report on 200,000 people, with 1.8 million records, took under
+two seconds and about 700 MB.
