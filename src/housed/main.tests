@@ -61,6 +61,26 @@ test "bad input names its file, and gives no figures" with scenarios {
   })
 }
 
+fn write_stays(rows: [Text]) {
+  write_file("stays.csv", "person,program,move_in,move_out,reason\n" + rows.join("\n"))
+  write_file("check-ins.csv", "person,program,date\n")
+}
+
+test "a stay with two move-outs is refused, in either order and whatever is asked for"
+    with scenarios {
+  rows: List<Text> = ["a,flats,2025-04-01,2025-11-01,", "a,flats,2025-04-01,2025-06-01,eviction"]
+  listed = each(copy rows, rows.reversed())
+  listing = each(Listing.all)
+  with_example(() => {
+    write_stays(listed)
+    expect run_command("{arguments} --show {listing.name}") == CommandResult {
+      exit_code: 1,
+      stderr: "housed: stays.csv: person a has more than one move-out"
+        + " for the stay in flats from 2025-04-01: 2025-06-01, 2025-11-01\n",
+    }
+  })
+}
+
 test "a missing file or date exits with 2" with scenarios {
   with_example(() => {
     expect run_command(arguments.replace("stays.csv", "x"))
