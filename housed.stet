@@ -6,7 +6,7 @@ part src/figures, src/lemmas/totals, src/trail
 import json { Json }
 import time { Date }
 import ./src/calendar { are_valid, earliest_day, has_just, is_calendar, latest_day, start_of }
-import ./src/evidence { check_ins_of, has_unknown_reason, stays_of }
+import ./src/evidence { check_ins_of, has_clash, has_unknown_reason, stays_of }
 import ./src/history { History }
 import ./src/milestones { Cutoff, reaches, reported_in }
 import ./src/nights { housed_between }
@@ -98,6 +98,7 @@ pub fn Ledger.new(
 
   claim succeeds
     == (are_valid(definitions.years)
+      and not has_clash(all_stays, as_of.day_number())
       and not has_unknown_reason(all_stays, definitions.gaps, as_of.day_number()))
 
   periods = calendar.periods(definitions.years)

@@ -26,6 +26,36 @@ pub proof fn nights_match_the_records(
   }
 }
 
+// Once a row says that someone has left, only a different stay can house them on a later night.
+pub proof fn no_night_follows_a_move_out(
+  history: History,
+  stays: [Stay],
+  check_ins: [CheckIn],
+  gaps: GapRules,
+  as_of: Day,
+  ended: Stay,
+  night: Day,
+) {
+  require history.rests_on(stays, check_ins, gaps, as_of)
+  require stays.has(ended), is_between(ended.move_out, ended.move_in.day_number() + 1, night)
+  require every stay in stays { stay.person == ended.person }
+  claim if is_housed(history.stretches, night) {
+    any stay in stays {
+      includes(stay, night) and (stay.program != ended.program or stay.move_in != ended.move_in)
+    }
+  }
+
+  if night >= as_of { return }
+  spec current = current_stays(stays, as_of)
+  prove is_counted(ended, as_of) and is_closed(ended, as_of)
+  prove every stay in current {
+    if is_same_stay(stay, ended) and is_counted(stay, as_of) { not includes(stay, night) }
+  }
+  prove if is_housed(history.stretches, night) {
+    any stay in current { is_counted(stay, as_of) and includes(stay, night) }
+  }
+}
+
 // No check-in is said to fall in no stay if it was made during a finished one in its program.
 pub proof fn unmatched_check_ins_match_the_records(
   history: History,

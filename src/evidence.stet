@@ -25,6 +25,24 @@ pub spec fn is_open_copy(stay: Stay, stays: [Stay], as_of: Day) -> Bool {
   }
 }
 
+// Some stay has two different move-outs by the cut-off, and neither is a cancelled booking.
+pub spec fn has_clash(stays: [Stay], as_of: Day) -> Bool {
+  any stay in stays {
+    any other in stays {
+      is_counted(stay, as_of)
+        and is_counted(other, as_of)
+        and is_closed(stay, as_of)
+        and is_closed(other, as_of)
+        and is_same_stay(stay, other)
+        and other.move_out != stay.move_out
+    }
+  }
+}
+
+pub spec fn is_same_stay(stay: Stay, other: Stay) -> Bool {
+  other.person == stay.person and other.program == stay.program and other.move_in == stay.move_in
+}
+
 // The stretches are what one person's records confirm: none is made up, and no stay is left out or
 // cut short. Where an open stay was recorded twice, one stretch is enough for both.
 pub spec fn are_confirmed(

@@ -3,7 +3,10 @@ part audit
 
 import time { Date }
 import ./calendar { Day, Period }
-import ./evidence { are_confirmed, current_stays, has_unknown_reason, is_unmatched }
+import ./evidence {
+  are_confirmed, current_stays, has_clash, has_unknown_reason, is_closed, is_counted, is_same_stay,
+  is_unmatched,
+}
 import ./milestones { Cutoff, Months, reported_in }
 import ./nights { are_in_order, housed_between, is_housed }
 import ./spells { Spell, are_parted }
@@ -62,7 +65,8 @@ pub spec fn History.rests_on(
   opaque
 
   current = current_stays(own_stays, as_of)
-  are_confirmed(@stretches, current, check_ins, gaps, as_of)
+  not has_clash(own_stays, as_of)
+    and are_confirmed(@stretches, current, check_ins, gaps, as_of)
     and @unmatched == check_ins.filter(check_in => is_unmatched(check_in, current, as_of))
 }
 

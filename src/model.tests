@@ -98,6 +98,28 @@ fn draw_world(edit rng: random.Rng) -> World {
   }
 }
 
+// Follows each stay from its move-in to the cut-off, and lists those that end on several days.
+fn clashes(world: World) -> List<(Text, Text, Date, List<Date>)> {
+  var found = List<(Text, Text, Date, List<Date>)>()
+  for person in people {
+    for program in programs {
+      rows = world.rows.filter(row => row.person == person and row.program == program)
+      for start in world.begins..=world.as_of {
+        if not rows.any(row => row.start == start) { continue }
+
+        var ends = List<Date>()
+        for day in start + 1..world.as_of + 1 {
+          if rows.any(row => row.start == start and row.end == day) { ends.push(to_date(day)) }
+        }
+
+        if ends.size > 1 { found.push((person, program, to_date(start), ends)) }
+      }
+    }
+  }
+
+  found
+}
+
 fn real_rows(world: World, person: Str) -> List<Row> {
   rows = world.rows.filter(
     row => row.person == person and row.start <= world.as_of and row.end != row.start
@@ -392,6 +414,11 @@ fn ledger_of(world: World) -> Ledger {
 }
 
 fn compare_with_model(world: World) {
+  if not clashes(world).is_empty() {
+    expect ledger_of(world) fails _
+    return
+  }
+
   ledger = ledger_of(world)
   all_spans = spans(world)
   everyone = people.map(name => {
@@ -414,6 +441,41 @@ fn compare_with_model(world: World) {
 test "every figure, and every row of the audit trail, matches the model" (seed: u64) {
   var rng = random.new(seed)
   for _ in 0..50 { compare_with_model(draw_world(edit rng)) }
+}
+
+// Lists a row again, with its move-out changed, and now and then its person or program too.
+fn draw_correction(edit rng: random.Rng, world: World, row: Row) -> Row {
+  ends: List<Int?> = [
+    none,
+    row.end,
+    row.start,
+    row.start + 1,
+    row.start + 30,
+    world.as_of,
+    world.as_of + 1,
+  ]
+  end = ends[rng.below(ends.size)].map(day => max(day, row.start))
+  Row {
+    person: if rng.below(4) == 0 { people[rng.below(2)] } else { row.person },
+    program: if rng.below(4) == 0 { programs[rng.below(2)] } else { row.program },
+    start: row.start,
+    end,
+    reason: if end is none { none } else { Reason.all.get(rng.below(4)) },
+  }
+}
+
+test "records with corrections are refused or counted just as the model says" (seed: u64) {
+  var rng = random.new(seed)
+  for _ in 0..20 {
+    var world = draw_world(edit rng)
+    for _ in 0..rng.below(8) {
+      row = rng.choice(world.rows) else break
+      world.rows.push(draw_correction(edit rng, world, row))
+    }
+
+    rng.shuffle(edit world.rows)
+    compare_with_model(world)
+  }
 }
 
 fn expect_same_figures(ledger: Ledger, other: Ledger) {
