@@ -23,8 +23,6 @@ The spec leaves these open. Each has the answer that the program gives today.
 7. **Should a stay that nobody closed keep a later exit from being a failure?** In its own spell it does,
    so an eviction there is "lost contact". In a later spell it does only while it's in contact, so that
    "fell short" can be overturned by its move-out. Either could follow the other's rule.
-8. **What if a stay is listed with two move-outs?** The later one counts, even if the earlier one was a
-   correction. The alternative is to refuse the records.
 
 ## Rules that must always hold
 1. A person's night counts once, however many programs housed them, and in only one year.
@@ -34,6 +32,8 @@ The spec leaves these open. Each has the answer that the program gives today.
 5. Nobody is said to have fallen short while their spell has an open stay, or could still be bridged.
 6. In each year, a person has at most one outcome for each milestone.
 7. The same records give the same figures, in whatever order they come.
+8. No figure comes from records that give one stay two different move-outs by the cut-off, a cancelled
+   booking aside. Such records are refused, and no others are refused as a clash.
 
 ## Other rules
 - A check-in falls in any closed stay of its program that covers its date. It falls in an open stay only

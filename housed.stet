@@ -5,7 +5,8 @@ part src/figures, src/lemmas/totals, src/trail
 
 import json { Json }
 import time { Date }
-import ./src/calendar { are_valid, earliest_day, has_just, is_calendar, latest_day, start_of }
+import ./src/calendar { Day, are_valid, earliest_day, has_just, is_calendar, latest_day, start_of }
+import ./src/clashes
 import ./src/evidence { check_ins_of, has_clash, has_unknown_reason, stays_of }
 import ./src/history { History }
 import ./src/milestones { Cutoff, reaches, reported_in }
@@ -15,6 +16,8 @@ import ./src/stays
 pub type BadYears = calendar.BadYears
 pub type Period = calendar.Period
 pub type Year = calendar.Year
+pub type Clash = clashes.Clash
+pub type ClashingStays = clashes.ClashingStays
 pub type Months = milestones.Months
 pub type Outcome = milestones.Outcome
 pub type CheckIn = stays.CheckIn
@@ -67,7 +70,7 @@ pub fn Ledger.new(
   all_stays: [Stay],
   check_ins: [CheckIn],
   as_of: Date,
-) -> Ledger fails BadYears | UnknownReason {
+) -> Ledger fails BadYears | ClashingStays | UnknownReason {
   // Each person's history rests on all of their own records, and on nobody else's.
   claim if succeeds {
     every history in result.people {
@@ -107,6 +110,8 @@ pub fn Ledger.new(
   milestone_months.dedup()
 
   by_person = group(all_stays, check_ins)
+  refuse_clashes(by_person, cutoff.as_of)
+
   var people = List<History>()
   for person, own in by_person {
     people.push(History.new(person, own.stays, own.check_ins, definitions.gaps, cutoff.as_of))
@@ -152,6 +157,18 @@ fn group(all_stays: [Stay], check_ins: [CheckIn]) -> Map<Text, Records> {
   }
 
   by_person
+}
+
+// Names everyone's clashes at once, so that staff can mend them all in one pass.
+fn refuse_clashes(by_person: Map<Text, Records>, as_of: Day) fails ClashingStays {
+  claim succeeds == every _, own in by_person { not has_clash(own.stays, as_of) }
+
+  var found = List<Clash>()
+  for _, own in by_person { found.append(clashes.find(own.stays, as_of)) }
+  if found.is_empty() { return }
+
+  found.sort_by(clash => (clash.person[..], clash.program[..], clash.move_in))
+  fail ClashingStays { clashes: found }
 }
 
 pub fn Ledger.as_of(self) -> Date { Date.from_day_number(@cutoff.as_of) }

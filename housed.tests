@@ -65,6 +65,21 @@ test "someone who was just seen where they have an open stay hasn't failed or lo
   expect ledger.unmatched_check_ins() == [seen("2026-01-31")]
 }
 
+test "a stay that's listed with two move-outs is refused, and a caller can read which" {
+  rows = [
+    closed_stay("2025-01-01", "2025-02-01", reason: "eviction"),
+    closed_stay("2025-01-01", "2025-12-01"),
+  ]
+  clash = Clash {
+    person: "p1",
+    program: "flats",
+    move_in: date("2025-01-01"),
+    move_outs: [date("2025-02-01"), date("2025-12-01")],
+  }
+
+  expect ledger_of(rows) fails ClashingStays(refusal) and refusal.clashes == [clash]
+}
+
 test "a milestone that was reached before the first year isn't claimed in it" {
   report = ledger_of([closed_stay("2023-01-01", "2024-09-01")]).report()
   expect report.map(figures => figures.period.year) == [none, "2024", "2025"]
@@ -130,14 +145,6 @@ test "an eviction is lost contact if another stay in its spell was never closed"
     closed_stay("2025-01-03", "2025-03-01", reason: "eviction"),
   ]
   expect outcomes_of(ledger_of(rows)) == [:lost_contact]
-}
-
-test "if a stay is listed with two move-outs, the later one counts" {
-  rows = [
-    closed_stay("2025-01-01", "2025-02-01", reason: "eviction"),
-    closed_stay("2025-01-01", "2025-12-01"),
-  ]
-  expect all_nights_housed(ledger_of(rows)) == 334 and outcomes_of(ledger_of(rows)) == [:reached]
 }
 
 test "one check-in confirms every night before it, however long the silence" {

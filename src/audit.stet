@@ -51,6 +51,7 @@ pub proof fn no_night_follows_a_move_out(
   prove every stay in current {
     if is_same_stay(stay, ended) and is_counted(stay, as_of) { not includes(stay, night) }
   }
+
   prove if is_housed(history.stretches, night) {
     any stay in current { is_counted(stay, as_of) and includes(stay, night) }
   }

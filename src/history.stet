@@ -31,6 +31,8 @@ pub fn History.new(
   gaps: GapRules,
   as_of: Day,
 ) -> History {
+  proved require not has_clash(own_stays, as_of)
+
   // The spells that are judged, and the nights that are counted, rest on these records alone.
   claim if succeeds {
     result.person == person and result.rests_on(own_stays, check_ins, gaps, as_of)

@@ -4,8 +4,8 @@ import random
 import time { Date }
 import ./helpers { date }
 import housed {
-  CheckIn, Definitions, Figures, Finding, GapRules, Ledger, Months, Outcome, Period, SpellPart,
-  Stay, Tally, Year,
+  CheckIn, Clash, ClashingStays, Definitions, Figures, Finding, GapRules, Ledger, Months, Outcome,
+  Period, SpellPart, Stay, Tally, Year,
 }
 
 const month_lengths = [31, 28, 31, 30, 31, 30, 31, 31, 30, 31, 30, 31]
@@ -99,8 +99,8 @@ fn draw_world(edit rng: random.Rng) -> World {
 }
 
 // Follows each stay from its move-in to the cut-off, and lists those that end on several days.
-fn clashes(world: World) -> List<(Text, Text, Date, List<Date>)> {
-  var found = List<(Text, Text, Date, List<Date>)>()
+fn clashes(world: World) -> List<Clash> {
+  var found = List<Clash>()
   for person in people {
     for program in programs {
       rows = world.rows.filter(row => row.person == person and row.program == program)
@@ -112,12 +112,22 @@ fn clashes(world: World) -> List<(Text, Text, Date, List<Date>)> {
           if rows.any(row => row.start == start and row.end == day) { ends.push(to_date(day)) }
         }
 
-        if ends.size > 1 { found.push((person, program, to_date(start), ends)) }
+        if ends.size > 1 {
+          found.push(Clash { person, program, move_in: to_date(start), move_outs: ends })
+        }
       }
     }
   }
 
   found
+}
+
+// For the tests that are about figures, which records with a clash don't have.
+fn draw_accepted_world(edit rng: random.Rng) -> World {
+  loop {
+    world = draw_world(edit rng)
+    if clashes(world).is_empty() { return world }
+  }
 }
 
 fn real_rows(world: World, person: Str) -> List<Row> {
@@ -415,7 +425,7 @@ fn ledger_of(world: World) -> Ledger {
 
 fn compare_with_model(world: World) {
   if not clashes(world).is_empty() {
-    expect ledger_of(world) fails _
+    expect ledger_of(world) fails ClashingStays(refusal) and refusal.clashes == clashes(world)
     return
   }
 
@@ -487,7 +497,7 @@ fn expect_same_figures(ledger: Ledger, other: Ledger) {
 test "shuffling or repeating the records changes no figure, spell or finding" (seed: u64) {
   var rng = random.new(seed)
   for _ in 0..20 {
-    world = draw_world(edit rng)
+    world = draw_accepted_world(edit rng)
     var rows = world.rows + world.rows, visits = world.visits + world.visits
     rng.shuffle(edit rows)
     rng.shuffle(edit visits)
@@ -507,7 +517,7 @@ fn rows_on(world: World, day: Int) -> List<Row> {
 test "adding an older export of the stays changes no figure, spell or finding" (seed: u64) {
   var rng = random.new(seed)
   for _ in 0..20 {
-    world = draw_world(edit rng)
+    world = draw_accepted_world(edit rng)
     var rows = world.rows + rows_on(world, world.begins + rng.below(world.as_of - world.begins))
     rng.shuffle(edit rows)
     expect_same_figures(ledger_of(world), ledger_of(World { ..world, rows }))
@@ -516,7 +526,7 @@ test "adding an older export of the stays changes no figure, spell or finding" (
 
 test "the audit trail adds up to the report, and claims nothing twice or early" (seed: u64) {
   var rng = random.new(seed)
-  world = draw_world(edit rng)
+  world = draw_accepted_world(edit rng)
   ledger = ledger_of(world)
   for figures in ledger.report() {
     parts = ledger.spell_parts().filter(piece => piece.period == figures.period)
@@ -542,7 +552,7 @@ test "nobody has failed or lost contact who was just seen where they have an ope
 ) {
   var rng = random.new(seed)
   for _ in 0..50 {
-    world = draw_world(edit rng)
+    world = draw_accepted_world(edit rng)
     for finding in ledger_of(world).findings() {
       if finding.outcome is :reached | :too_recent { continue }
 
@@ -569,7 +579,7 @@ test "nobody has failed or lost contact who was just seen where they have an ope
 test "a later cut-off never takes back a night or a claim, or moves a claim later" (seed: u64) {
   var rng = random.new(seed)
   for _ in 0..20 {
-    world = draw_world(edit rng)
+    world = draw_accepted_world(edit rng)
     as_of = world.begins + rng.below(world.as_of - world.begins)
     earlier = ledger_of(World { ..world, as_of })
     later = ledger_of(world)

@@ -168,13 +168,13 @@ fn in_sequence(stays: [Stay], as_of: Day) -> List<Stay> {
 }
 
 // A move-out after `as_of` is only a plan, so the stay is still open.
-fn left_on(stay: Stay, as_of: Day) -> Day? {
+pub fn left_on(stay: Stay, as_of: Day) -> Day? {
   day = (try stay.move_out).day_number()
   if day <= as_of { day } else { none }
 }
 
 // Someone who left on the day that they came was never housed, so that stay mustn't bridge a gap.
-fn has_begun(stay: Stay, as_of: Day) -> Bool {
+pub fn has_begun(stay: Stay, as_of: Day) -> Bool {
   stay.move_in.day_number() <= as_of and stay.move_out != stay.move_in
 }
 

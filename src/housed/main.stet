@@ -26,11 +26,11 @@ Options is cli.Cli {
   show as "--show"
 }
 
-data BadFile { name: Text, problem: Text }
+data BadFile { name: Text, problems: List<Text> }
 
 fn parse_file<T: Owned, E: Shown>(file: cli.File, parse: fn(Str) -> T fails E) -> T {
   text = io.read_text(file.path())
-  parse(text) catch e { fail BadFile { name: file.text(), problem: "{e}" } }
+  parse(text) catch e { fail BadFile { name: file.text(), problems: ["{e}"] } }
 }
 
 fn load(options: Options) -> Ledger {
@@ -39,7 +39,12 @@ fn load(options: Options) -> Ledger {
   check_ins = parse_file(options.check_ins, input.check_ins)
   Ledger(definitions, stays, check_ins, options.as_of) catch e {
     file = if e is housed.BadYears(_) { options.definitions.text() } else { options.stays.text() }
-    fail BadFile { name: file, problem: "{e}" }
+    problems: List<Text> = match e {
+      housed.ClashingStays(found) => found.clashes.map(clash => "{clash}")
+      else => ["{e}"]
+    }
+
+    fail BadFile { name: file, problems }
   }
 }
 
@@ -47,7 +52,13 @@ fn main() -> u8 {
   options = cli.read<Options>("housed") catch e { return cli.report(e) }
   ledger = load(options) catch e {
     return match e {
-      BadFile(bad) => io.report(1, "housed: {system.unquoted_line("{bad.name}: {bad.problem}")}")
+      BadFile(bad) => {
+        for problem in bad.problems {
+          Log.line("housed: {system.unquoted_line("{bad.name}: {problem}")}")
+        }
+
+        1
+      }
       io.Error(unread) => io.report(2, "housed: {unread}")
     }
   }
