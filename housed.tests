@@ -80,6 +80,18 @@ test "a stay that's listed with two move-outs is refused, and a caller can read 
   expect ledger_of(rows) fails ClashingStays(refusal) and refusal.clashes == [clash]
 }
 
+test "a refusal's message has a line for each stay, without cancelled or planned move-outs" {
+  move_outs = ["2025-03-01", "2025-01-01", "2026-02-02", "2025-02-01"]
+  rows = ["rooms", "flats"].flat_map(
+    program => move_outs.map(move_out => closed_stay("2025-01-01", move_out, program))
+  )
+  expect ledger_of(rows) fails ClashingStays(refusal)
+    and "{refusal}".lines() == [
+      "person p1 has more than one move-out for the stay in flats from 2025-01-01: 2025-02-01, 2025-03-01",
+      "person p1 has more than one move-out for the stay in rooms from 2025-01-01: 2025-02-01, 2025-03-01",
+    ]
+}
+
 test "a milestone that was reached before the first year isn't claimed in it" {
   report = ledger_of([closed_stay("2023-01-01", "2024-09-01")]).report()
   expect report.map(figures => figures.period.year) == [none, "2024", "2025"]

@@ -67,3 +67,18 @@ expect_lines outcomes 200004
 
 show unmatched
 expect_lines unmatched 1
+
+# Now all 200,000 have a corrected stay, and the other has one stay with 84,000 move-outs. The refusal
+# has to name every one of them, however long that makes it.
+awk -F, '$2 == "hostel" { print $1 ",hostel," $3 ",2024-12-21," }
+  $2 == "shelter" { print "often,annex,1026-01-01," $4 "," }' stays.csv > corrections.csv
+cat corrections.csv >> stays.csv
+
+code=0
+show report 2> refusal || code=$?
+[ "$code" -eq 1 ] || { echo "expected the exit code 1, not $code"; exit 1; }
+[ ! -s report ] || { echo "expected no report"; exit 1; }
+expect_lines refusal 200001
+
+head -n 1 refusal | tr ',' '\n' > move-outs
+expect_lines move-outs 84000

@@ -81,6 +81,90 @@ test "a stay with two move-outs is refused, in either order and whatever is aske
   })
 }
 
+test "a move-out only clashes once the cut-off has reached it" with scenarios {
+  with_example(() => {
+    write_stays(["a,flats,2025-04-01,2025-11-01,", "a,flats,2025-04-01,2025-06-01,eviction"])
+    expect figures_as_of("2025-10-31") == ["1 61 0 0", "6 0 1 0 0"]
+    expect run_command(arguments.replace("2026-04-01", "2025-11-01")).exit_code == 1
+  })
+}
+
+// The report's rows for 2025/26: its people and nights, and then its outcomes at six months.
+fn figures_as_of(as_of: Str) -> List<Text> {
+  run = run_command(arguments.replace("2026-04-01", as_of))
+  expect run.exit_code == 0 and run.stderr == ""
+  rows = run.stdout.lines().filter_map(line => line.strip_prefix("2025/26"))
+  rows[..2].map(row => row.words().list().join(" "))
+}
+
+test "stays in different programs don't clash" with scenarios {
+  with_example(() => {
+    write_stays(["a,flats,2025-04-01,2025-11-01,", "a,hostel,2025-04-01,2025-06-01,eviction"])
+    expect figures_as_of("2026-04-01") == ["1 214 0 0", "6 1 0 0 0"]
+  })
+}
+
+test "different people's stays don't clash" with scenarios {
+  with_example(() => {
+    write_stays(["a,flats,2025-04-01,2025-11-01,", "b,flats,2025-04-01,2025-06-01,eviction"])
+    expect figures_as_of("2026-04-01") == ["2 275 0 0", "6 1 1 0 0"]
+  })
+}
+
+test "rows that differ only in their reason don't clash" with scenarios {
+  with_example(() => {
+    write_stays([
+      "a,flats,2025-04-01,2025-06-01,eviction", "a,flats,2025-04-01,2025-06-01,hospital",
+      "a,flats,2025-06-20,2025-11-01,",
+    ])
+    expect figures_as_of("2026-04-01") == ["1 195 0 0", "6 0 1 0 0"]
+  })
+}
+
+test "a cancelled booking and an open copy don't clash with a move-out" with scenarios {
+  with_example(() => {
+    write_stays([
+      "a,flats,2025-04-01,2025-04-01,", "a,flats,2025-04-01,,", "a,flats,2025-04-01,2025-11-01,",
+    ])
+    expect figures_as_of("2026-04-01") == ["1 214 0 0", "6 1 0 0 0"]
+  })
+}
+
+test "every clashing stay has one line, in order, with each of its move-outs once" with scenarios {
+  with_example(() => {
+    write_stays([
+      "b,rooms,2025-05-01,2025-05-10,",
+      "a,flats,2025-04-01,2025-11-01,",
+      "c,flats,2025-04-01,2025-08-01,",
+      "a,flats,2025-04-01,2025-06-01,eviction",
+      "a,flats,2025-04-01,2025-07-01,",
+      "a,flats,2025-04-01,2025-11-01,",
+      "b,rooms,2025-05-01,2025-05-09,moved",
+    ])
+    expect run_command(arguments) == CommandResult {
+      exit_code: 1,
+      stderr: "housed: stays.csv: person a has more than one move-out"
+        + " for the stay in flats from 2025-04-01: 2025-06-01, 2025-07-01, 2025-11-01\n"
+        + "housed: stays.csv: person b has more than one move-out"
+        + " for the stay in rooms from 2025-05-01: 2025-05-09, 2025-05-10\n",
+    }
+  })
+}
+
+test "a space around an id hides no clash, and a line break in one starts no line" with scenarios {
+  with_example(() => {
+    write_stays([
+      "\"a\nb\",flats,2025-04-01,2025-06-01,",
+      "\"a\nb\",flats\u{a0},2025-04-01,2025-07-01,",
+    ])
+    expect run_command(arguments) == CommandResult {
+      exit_code: 1,
+      stderr: `housed: stays.csv: person a\x0ab has more than one move-out`
+        + " for the stay in flats from 2025-04-01: 2025-06-01, 2025-07-01\n",
+    }
+  })
+}
+
 test "a missing file or date exits with 2" with scenarios {
   with_example(() => {
     expect run_command(arguments.replace("stays.csv", "x"))
