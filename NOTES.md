@@ -1,28 +1,7 @@
 # Notes
 
 ## Open questions
-The spec leaves these open. Each has the answer that the program gives today.
-
-1. **What is evidence?** A check-in, a move-in or a recorded move-out. If the auditor accepts only
-   check-ins, or move-out dates are sometimes guessed, the figure for "reached" is too high.
-2. **Which year claims a milestone?** The one that holds the milestone's date, even if the evidence
-   came in a later year. Each run works out every year afresh and knows nothing of what was
-   published, so newer records can change an earlier year, or move a claim into one. A later cut-off
-   can only move a claim earlier. A correction can move it later, and then two reports would have it.
-3. **Can a person reach the same milestone twice?** No. Only the first time is claimed, and their
-   later spells aren't judged against that milestone.
-4. **Does a bridged gap put the milestone's date back?** No. The date is in calendar months from the
-   spell's first day, so generous gaps let a spell with few nights reach it. With gaps of 60, four can.
-5. **How many nights has a stay with no move-out provided?** Those before its last check-in. The
-   nights since then are shown apart, as unconfirmed. One check-in confirms all the nights before it,
-   even after two years of silence. The alternative is to end the stay once contact is lost.
-6. **Does a new move-in end an open stay in the same program?** It stops that stay's check-ins, unless
-   the new stay had no nights. So a tenant who has four nights in a respite room gets no more nights and
-   no milestone until their move-out is recorded. The alternative is to give later check-ins back to the
-   open stay, but then one stray check-in could claim years for a stay that nobody closed.
-7. **Should a stay that nobody closed keep a later exit from being a failure?** In its own spell it does,
-   so an eviction there is "lost contact". In a later spell it does only while it's in contact, so that
-   "fell short" can be overturned by its move-out. Either could follow the other's rule.
+None.
 
 ## Rules that must always hold
 1. A person's night counts once, however many programs housed them, and in only one year.
@@ -36,6 +15,20 @@ The spec leaves these open. Each has the answer that the program gives today.
    booking aside. Such records are refused, and no others are refused as a clash.
 
 ## Other rules
+- Evidence is a check-in, a move-in or a recorded move-out.
+- A milestone is claimed in the year that holds its date, even if the evidence came in a later year. Each
+  run restates every year, so newer records can change an earlier year, or move a claim into one. A later
+  cut-off can only move a claim earlier, but a correction can move it later.
+- A person reaches a milestone only once. Their later spells aren't judged against it.
+- A bridged gap doesn't put a milestone's date back. That's in calendar months from the spell's first
+  day, so a spell with few nights can reach it. With gaps of 60, four nights can.
+- A stay with no move-out has provided the nights before its last check-in, however long the silence
+  before that. The nights since then are shown apart, as unconfirmed.
+- A later stay in the same program stops an open stay's check-ins, unless it had no nights. The open stay
+  gains no more nights until its move-out is recorded.
+- A spell with a stay that nobody closed never falls short, so an eviction in it ends as "lost contact".
+  That stay keeps a later spell from falling short only while it's in contact, so its move-out can
+  overturn a "fell short" there.
 - A check-in falls in any closed stay of its program that covers its date. It falls in an open stay only
   if that's the latest to have begun in the program, so it doesn't revive an older one that nobody
   closed. Otherwise it's unmatched.
@@ -44,7 +37,10 @@ The spec leaves these open. Each has the answer that the program gives today.
 - If an open and a closed stay begin on one day in one program, the open one is an older copy of it, and
   is left out.
 - A stay whose move-out is after the cut-off is open, and its reason isn't looked at.
-- A stay that ends on the day it began is ignored. It bridges nothing, and isn't evidence.
+- A stay that ends on the day it began is a cancelled booking, and is ignored. It bridges nothing, and
+  isn't evidence.
+- A refusal for a clash leaves out the stay's cancelled bookings, and its move-outs after the cut-off.
+  Its lines are in order of the ids' bytes, so p10 comes before p9, and then of the move-in.
 - The stay that ended last sets the gap that may follow. If several ended together, the strictest does.
   After an open stay, the gap is `max_nights` from its last evidence.
 - A spell is also too recent while an earlier spell has an open stay that's still in contact, since its

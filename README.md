@@ -44,6 +44,15 @@ wrong option or a file that can't be read, and 3 if the output was lost.
   `lost_after_days` and `gaps`. A gap of up to `max_nights` is bridged. After a stay with a reason,
   the limit in `by_reason` applies instead, and a reason that isn't listed there is refused.
 
+Rows *clash* if they have the same person, program and move-in, and different move-outs that are both on
+or before the cut-off. That can happen when exports of different dates are joined. The records can't say
+which row is true, so the run is refused, with a line for each such stay. Remove the wrong rows.
+
+    housed: stays.csv: person a has more than one move-out for the stay in flats from 2025-04-01: 2025-06-01, 2025-11-01
+
+A repeated row isn't a clash, and nor is one that differs only in its reason, an open copy, or a stay that
+ends on the day it began, which is how a cancelled booking is recorded.
+
 ## How it judges
 *Evidence* is a move-in, a check-in or a recorded move-out. An open stay provides nights up to its last
 evidence, and the nights since then are *unconfirmed*. A milestone's date is that many calendar months
@@ -57,8 +66,20 @@ after the spell's first day. *Contact* is evidence, or an unmatched check-in whe
 | Too recent | They're still in contact, or could still come back in time | its last evidence |
 
 Each year counts a person once for each milestone, by their latest spell that it reports. Once they've
-reached a milestone, they aren't judged against it again. [NOTES.md](NOTES.md) has the finer rules, and
-the choices to agree with an auditor.
+reached a milestone, they aren't judged against it again. [NOTES.md](NOTES.md) has the finer rules.
+
+## What the records can't settle
+- **A published year can change.** Each run restates every year, so newer records can change one that was
+  already published, and a correction can move a milestone from it into a later year. Keep each published
+  report's files and cut-off, and compare its `--show outcomes` with the new one's before you publish again.
+- **A check-in says that the person is still in that stay.** So it confirms the nights before it, however
+  long the silence. Don't enter a follow-up after they've left as a check-in.
+- **A later stay in the same program stops an open stay's check-ins.** Once the later stay has ended, they
+  are listed as unmatched, and the figures for nights and milestones err low. Give respite rooms a program
+  name of their own.
+- **A spell with a stay that nobody closed never falls short.** So an eviction in it shows as lost contact,
+  once it's no longer too recent, until that stay's move-out is recorded. Look through the lost contacts in
+  `--show outcomes`, and record the move-outs that are missing.
 
 ## Using the library
 Add it to your project with `stet add DIR charity/housed`, where DIR is this folder. It uses no files and
@@ -86,13 +107,16 @@ fn main() {
 }
 ```
 
-A Ledger also has `spell_parts()`, `findings()` and `unmatched_check_ins()`.
+A Ledger also has `spell_parts()`, `findings()` and `unmatched_check_ins()`. If rows clash, `Ledger(…)`
+fails with `ClashingStays`, whose `clashes` each have a `person`, `program`, `move_in` and `move_outs`.
 
 ## What's proved, and what's tested
 Proved, from the records that `Ledger.new` is given to the figures that `report()` returns:
 - **People.** Everyone with a record is in the ledger once, with all of their own records and nobody
-  else's. It uses the definitions and the cut-off that it was given, and refuses only bad years or a
-  reason that has no gap rule.
+  else's. It uses the definitions and the cut-off that it was given, and refuses only bad years, a
+  reason that has no gap rule, or a clash.
+- **Clashes.** Records with a clash are always refused. So once a row gives a move-out, a cancelled booking
+  aside, no night from then on is counted unless a stay with another program or move-in includes it.
 - **Stays.** Every stay that had begun is used, unless it ended on the day it began, or is an open copy
   of a closed one. A closed one runs to its move-out, and an open one to its last check-in before any
   later move-in in its program. Each has its own gap limit. The unmatched check-ins are just those up to
@@ -119,6 +143,8 @@ the nights housed, the milestones reached and the unmatched check-ins against th
 
 Only tested, by examples and against a model that walks the calendar a day at a time, with drawn
 records, years, gap limits, contact limits and milestones of up to 13 months:
+- That a clash is refused as `ClashingStays`, which lists just the clashing stays and their move-outs, in
+  order.
 - Bridged and unconfirmed nights, and the rows outside the years that have nothing else.
 - Every row and date of `spell_parts()` and `findings()`, and that they add up to the report.
 - That `unmatched_check_ins()` lists each person's, in order.

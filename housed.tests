@@ -127,7 +127,7 @@ test "records may run to both ends of the calendar" {
     == [(:reached, date("0000-07-01")), (:too_recent, none)]
 }
 
-// The rest of this file holds today's answers to the open questions in NOTES.md.
+// The rest of this file tests NOTES.md's rules for what the records can't settle.
 
 fn outcomes_of(ledger: Ledger) -> List<Outcome> { ledger.findings().map(row => row.outcome) }
 
