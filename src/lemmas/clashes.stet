@@ -18,12 +18,4 @@ proof fn runs_show_disagreement(endings: [Ending]) {
 proof fn endings_show_clashes(listed: [Stay], endings: [Ending], as_of: Day) {
   require endings == listed.filter_map(stay => ending_of(stay, as_of))
   claim has_clash(listed, as_of) == disagree(endings)
-
-  prove every stay in listed {
-    if ending_of(stay, as_of) is some(ending) { endings.has(ending) }
-  }
-
-  prove every ending in endings {
-    any stay in listed { ending_of(stay, as_of) == ending }
-  }
 }
