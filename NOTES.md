@@ -13,12 +13,20 @@ None.
 7. The same records give the same figures, in whatever order they come.
 8. No figure comes from records that give one stay two different move-outs by the cut-off, a cancelled
    booking aside. Such records are refused, and no others are refused as a clash.
+9. Once published, a figure or a correction never changes, whatever records arrive.
+10. Each published figure plus all its corrections equals what the same run gives without a publication
+    file, person by person. So no correction is missed, or reported twice.
+11. The same records give the same publication file, byte for byte, in whatever order they come.
+
+A published year's rows met rules 1 to 6 on the day that they were published as of. In any later run,
+those rules hold net of corrections: a person's night counts once, and their milestone is claimed in just
+one year.
 
 ## Other rules
 - Evidence is a check-in, a move-in or a recorded move-out.
-- A milestone is claimed in the year that holds its date, even if the evidence came in a later year. Each
-  run restates every year, so newer records can change an earlier year, or move a claim into one. A later
-  cut-off can only move a claim earlier, but a correction can move it later.
+- A milestone is claimed in the year that holds its date, even if the evidence came in a later year. So
+  newer records can change an earlier year, or move a claim into one. If that year is published, the change
+  is a correction. A later cut-off can only move a claim earlier, but a corrected record can move it later.
 - A person reaches a milestone only once. Their later spells aren't judged against it.
 - A bridged gap doesn't put a milestone's date back. That's in calendar months from the spell's first
   day, so a spell with few nights can reach it. With gaps of 60, four nights can.
@@ -54,3 +62,15 @@ None.
   refuses the whole run.
 - In the CSV listings, `until` is the day after the last night, and a cell that a spreadsheet could run
   as a formula gets a `'` before it.
+- Only nights and outcomes are corrected. If a spell's dates change and those don't, there's no correction,
+  and the published year's listings keep the old dates.
+- A correction to "People housed" is someone whose nights housed in the year went from none to some, or back.
+- A figure that changes and changes back between two publications leaves no correction.
+- Time outside the years is never published, so each run restates its rows.
+- Several years may be published as of the same day, one at a time.
+- Taking a reason out of the definitions changes a gap limit, and is refused. A reason that was added is
+  fixed from the next publication on. Repeating a milestone changes nothing.
+- Net changes have commas, as in `+1,510`. Their rows are in the corrections' order, and a table with no
+  rows still has its header. Years are ordered by their dates, and people by their ids' bytes.
+- Any change to a publication file's bytes is refused with 1, even to its line endings, or one that leaves
+  it no longer text. `--publish` exits with 2 for any `--show`, even `--show report`.
