@@ -1,7 +1,7 @@
 // The library: make a Ledger from the charity's definitions and records, and ask it for a report.
 pub module
 
-part src/figures, src/lemmas/totals, src/trail
+part src/figures, src/lemmas/totals, src/publishing, src/standings, src/trail
 
 import json { Json }
 import time { Date }
@@ -11,6 +11,7 @@ import ./src/evidence { check_ins_of, has_clash, has_unknown_reason, stays_of }
 import ./src/history { History }
 import ./src/milestones { Cutoff, reaches, reported_in }
 import ./src/nights { housed_between }
+import ./src/spells { Spell }
 import ./src/stays
 
 pub type BadYears = calendar.BadYears
@@ -41,6 +42,7 @@ pub type Ledger {
   milestone_months: List<Months>,
   cutoff: Cutoff,
   people: List<History>,
+  publications: List<Publication> = [],
 }
   // Each day is in one period, and no person or milestone is listed twice.
   claim is_calendar(@periods)
@@ -173,8 +175,14 @@ fn refuse_clashes(by_person: Map<Text, Records>, as_of: Day) fails ClashingStays
 
 pub fn Ledger.as_of(self) -> Date { Date.from_day_number(@cutoff.as_of) }
 
-// Has figures for every reporting year in order, and for any time outside them that has some.
+// Has figures for every reporting year in order, and for any time outside them that has some. A
+// published year's are as they were published.
 pub fn Ledger.report(self) -> List<Figures> {
+  @restated_report().map(row => @publication_of(row.period)?.figures else row)
+}
+
+// The report as the records give it now, whatever has been published.
+fn Ledger.restated_report(self) -> List<Figures> {
   // Each row has the figures of one of the periods, and no day is in two rows.
   claim every row in result { @periods.has(row.period) and @is_right(row) }
   claim every j in 0..result.size {

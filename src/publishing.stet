@@ -1,0 +1,76 @@
+// Publishes a year, so that later runs report it as it was.
+part of housed
+
+// Every year that has been published, earliest first. It's what a publication file holds.
+pub type Publications { years: List<Publication> } where years.size > 0
+
+// One year, as the run that published it reported it.
+data Publication { year: Text, as_of: Date, figures: Figures, people: Map<Text, Standing> }
+  where figures.period.year == year
+
+// A published year's name, and the cut-off of the run that published it.
+pub data PublishedYear { name: Text, as_of: Date }
+
+pub type CannotPublish =
+  | no_such_year(Text)
+  | already_published(Text)
+  | out_of_turn(year: Text, earliest: Text)
+  | not_over(year: Text, last_day: Date)
+
+pub CannotPublish is Shown {
+  fn text(self) -> Text {
+    match self {
+      :no_such_year(year) => "the definitions have no year named {year}"
+      :already_published(year) => "the year {year} has already been published"
+      :out_of_turn(year, earliest) => "the year {year} can't be published before {earliest}"
+      :not_over(year, last_day) => "the year {year} needs a cut-off after its last day, {last_day}"
+    }
+  }
+}
+
+// Returns the earlier publications and this one. Years are published one at a time, in order.
+pub fn Ledger.publish(self, year: Str) -> Publications fails CannotPublish {
+  period = @period_to_publish(year)
+  publication = Publication {
+    year,
+    as_of: @as_of(),
+    figures: @figures(period),
+    people: @standings(period),
+  }
+
+  Publications { years: @publications + [publication] }
+}
+
+fn Ledger.period_to_publish(self, year: Str) -> Period fails CannotPublish {
+  if @is_published(year) { fail :already_published(year) }
+
+  at = @periods.find_where(period => period.year == year) else fail :no_such_year(year)
+  for earlier in @periods[..at] {
+    if earlier.year is some(name) and not @is_published(name) { fail :out_of_turn(year, name) }
+  }
+
+  period = @periods[at]
+  if @cutoff.as_of <= period.last { fail :not_over(year, Date.from_day_number(period.last)) }
+  period
+}
+
+// Returns a ledger that reports the published years as they were published.
+pub fn Ledger.with_published(take self, take published: Publications) -> Ledger {
+  @publications = published.years
+  self
+}
+
+pub fn Ledger.published_years(self) -> List<PublishedYear> {
+  @publications.map(publication => PublishedYear {
+    name: publication.year,
+    as_of: publication.as_of,
+  })
+}
+
+fn Ledger.is_published(self, year: Str) -> Bool {
+  @publications.any(publication => publication.year == year)
+}
+
+fn Ledger.publication_of(self, period: Period) -> read Publication? {
+  @publications.first_where(publication => publication.figures.period == period)
+}
