@@ -1,7 +1,7 @@
 // The library: make a Ledger from the charity's definitions and records, and ask it for a report.
 pub module
 
-part src/figures, src/lemmas/totals, src/publishing, src/standings, src/trail
+part src/figures, src/lemmas/totals, src/mismatches, src/publishing, src/standings, src/trail
 
 import json { Json }
 import time { Date }
@@ -40,6 +40,7 @@ pub Definitions is Json
 pub type Ledger {
   periods: List<Period>,
   milestone_months: List<Months>,
+  gaps: GapRules,
   cutoff: Cutoff,
   people: List<History>,
   publications: List<Publication> = [],
@@ -120,7 +121,7 @@ pub fn Ledger.new(
   }
 
   people.sort_by(each_person => each_person.person[..])
-  Ledger { periods, milestone_months, cutoff, people }
+  Ledger { periods, milestone_months, gaps: definitions.gaps, cutoff, people }
 }
 
 spec fn Ledger.lists(self, person: Str) -> Bool {

@@ -1,5 +1,7 @@
 // Publishes years through the library, as another project would.
-import housed { CheckIn, Definitions, Ledger, PublishedYear, Stay }
+import housed {
+  CheckIn, Definitions, GapRules, Ledger, Mismatch, Publications, PublishedYear, Stay,
+}
 import ./helpers { closed_stay, date, open_stay, seen, usual_gaps, year }
 
 fn two_years() -> Definitions {
@@ -55,4 +57,83 @@ test "a year can be published from the day after its last" {
   expect ledger_of([], as_of: "2024-12-31").publish("2024") fails :not_over("2024", last_day)
     and last_day == date("2024-12-31")
   expect ledger_of([], as_of: "2025-01-01").publish("2024") succeeds
+}
+
+test "a run can't have an earlier cut-off than the latest publication" {
+  one = ledger_of([], as_of: "2025-01-31").publish("2024")
+  two = ledger_of([], as_of: "2026-02-01").with_published(one).publish("2025")
+  expect ledger_of([], as_of: "2026-01-31").with_published(two) fails :earlier_cutoff(latest)
+    and latest == date("2026-02-01")
+  expect ledger_of([], as_of: "2026-02-01").with_published(two) succeeds
+}
+
+fn ledger_by(definitions: Definitions) -> Ledger { Ledger(definitions, [], [], date("2026-02-01")) }
+
+fn mismatch(definitions: Definitions, published: Publications) -> Mismatch? {
+  _ = ledger_by(definitions).with_published(published) catch Mismatch(found) { return found }
+  none
+}
+
+fn with_gaps(max_nights: Size, reasons: [(Text, Size)]) -> Definitions {
+  by_reason = Map.of(reasons, ((reason, limit)) => (reason, housed.Count(limit)))
+  Definitions { ..two_years(), gaps: GapRules { max_nights, by_reason } }
+}
+
+test "the milestones, the contact limit and each gap limit are fixed by a publication" {
+  (definitions, expected) = each(
+    (Definitions { ..two_years(), milestone_months: [6, 12] }, Mismatch.changed_milestones),
+    (Definitions { ..two_years(), milestone_months: [] }, Mismatch.changed_milestones),
+    (Definitions { ..two_years(), lost_after_days: 89 }, Mismatch.changed_lost_after_days),
+    (with_gaps(6, [("hospital", 60), ("eviction", 0)]), Mismatch.changed_max_nights),
+    (with_gaps(7, [("hospital", 61), ("eviction", 0)]), Mismatch.changed_reason("hospital")),
+    (with_gaps(7, [("hospital", 60)]), Mismatch.changed_reason("eviction")),
+  )
+  expect mismatch(definitions, ledger_of([]).publish("2024")) == expected
+}
+
+test "a reason may be added, and is fixed from the next publication" {
+  added = with_gaps(7, [("prison", 30), ("eviction", 0), ("hospital", 60)])
+  two = ledger_by(added).with_published(ledger_of([]).publish("2024")).publish("2025")
+  expect mismatch(added, two) is none
+  expect mismatch(two_years(), two) == :changed_reason("prison")
+}
+
+test "the order of the definitions changes no publication" {
+  definitions = Definitions {
+    ..with_gaps(7, [("eviction", 0), ("hospital", 60)]),
+    years: two_years().years.reversed(),
+    milestone_months: [6, 6],
+  }
+
+  expect ledger_by(definitions).publish("2024") == ledger_of([]).publish("2024")
+  expect mismatch(definitions, ledger_of([]).publish("2024")) is none
+}
+
+test "every published year is fixed, and only later years may be added or changed" {
+  spring = year("spring", "2024-03-01", "2024-05-31")
+  autumn = year("autumn", "2024-09-01", "2024-11-30")
+  later = year("2025", "2025-01-01", "2025-12-31")
+  ledger = ledger_by(Definitions { ..two_years(), years: [spring, autumn, later] })
+  published = ledger.with_published(ledger.publish("spring")).publish("autumn")
+  mismatch_of = [
+    [spring, autumn][..],
+    [spring, autumn, year("winter", "2024-12-01", "2025-02-28")],
+    [autumn, later],
+    [year("Spring", "2024-03-01", "2024-05-31"), autumn],
+    [year("spring", "2024-03-02", "2024-05-31"), autumn],
+    [spring, year("autumn", "2024-09-01", "2024-12-01")],
+    [spring, autumn, year("summer", "2024-06-01", "2024-08-31")],
+    [spring, autumn, year("2025", "2023-01-01", "2023-12-31")],
+  ].map(years => mismatch(Definitions { ..two_years(), years }, published))
+
+  expect mismatch_of == [
+    none,
+    none,
+    :changed_year("spring"),
+    :changed_year("spring"),
+    :changed_year("spring"),
+    :changed_year("autumn"),
+    :new_earlier_year("summer", "autumn"),
+    :new_earlier_year("2025", "spring"),
+  ]
 }

@@ -5,8 +5,13 @@ part of housed
 pub type Publications { years: List<Publication> } where years.size > 0
 
 // One year, as the run that published it reported it.
-data Publication { year: Text, as_of: Date, figures: Figures, people: Map<Text, Standing> }
-  where figures.period.year == year
+data Publication {
+  year: Text,
+  as_of: Date,
+  rules: Rules,
+  figures: Figures,
+  people: Map<Text, Standing>,
+} where figures.period.year == year
 
 // A published year's name, and the cut-off of the run that published it.
 pub data PublishedYear { name: Text, as_of: Date }
@@ -34,6 +39,7 @@ pub fn Ledger.publish(self, year: Str) -> Publications fails CannotPublish {
   publication = Publication {
     year,
     as_of: @as_of(),
+    rules: @rules(),
     figures: @figures(period),
     people: @standings(period),
   }
@@ -54,8 +60,14 @@ fn Ledger.period_to_publish(self, year: Str) -> Period fails CannotPublish {
   period
 }
 
-// Returns a ledger that reports the published years as they were published.
-pub fn Ledger.with_published(take self, take published: Publications) -> Ledger {
+// Returns a ledger that reports the published years as they were published. Its cut-off can't be
+// before the latest publication's, and its definitions have to judge those years in the same way.
+pub fn Ledger.with_published(take self, take published: Publications) -> Ledger fails Mismatch {
+  latest = published.years[published.years.size - 1]
+  if @as_of() < latest.as_of { fail :earlier_cutoff(latest.as_of) }
+  @refuse_changed_years(published.years)
+  @refuse_changed_rules(latest.rules)
+
   @publications = published.years
   self
 }
