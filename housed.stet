@@ -1,7 +1,13 @@
 // The library: make a Ledger from the charity's definitions and records, and ask it for a report.
 pub module
 
-part src/figures, src/lemmas/totals, src/mismatches, src/publishing, src/standings, src/trail
+part src/corrections
+part src/figures
+part src/lemmas/totals
+part src/mismatches
+part src/publishing
+part src/standings
+part src/trail
 
 import json { Json }
 import time { Date }

@@ -1,6 +1,6 @@
 // Publishes years through the library, as another project would.
 import housed {
-  CheckIn, Definitions, GapRules, Ledger, Mismatch, Publications, PublishedYear, Stay,
+  CheckIn, Correction, Definitions, GapRules, Ledger, Mismatch, Publications, PublishedYear, Stay,
 }
 import ./helpers { closed_stay, date, open_stay, seen, usual_gaps, year }
 
@@ -136,4 +136,42 @@ test "every published year is fixed, and only later years may be added or change
     :new_earlier_year("summer", "autumn"),
     :new_earlier_year("2025", "spring"),
   ]
+}
+
+fn summary(correction: Correction) -> Text {
+  "{correction.person} {correction.year} in {correction.reported_in else "none"}: "
+    + "{correction.figure} {correction.was} to {correction.now}"
+}
+
+fn corrections_of(stays: [Stay], published: Publications) -> List<Text> {
+  ledger_of(stays).with_published(published).corrections().map(correction => summary(correction))
+}
+
+test "a correction is measured from what was last published, and is reported once" {
+  first = [closed_stay("2024-03-01", "2024-03-11")]
+  second = [closed_stay("2024-03-01", "2024-03-21")]
+  one = ledger_of(first).publish("2024")
+  expect corrections_of(first, one).is_empty()
+  expect corrections_of(second, one) == ["p1 2024 in none: nights_housed 10 to 20"]
+
+  two = ledger_of(second).with_published(one).publish("2025")
+  expect corrections_of(second, two) == ["p1 2024 in 2025: nights_housed 10 to 20"]
+  expect corrections_of(first, two)
+    == ["p1 2024 in 2025: nights_housed 10 to 20", "p1 2024 in none: nights_housed 20 to 10"]
+}
+
+test "someone who was only ever in a correction is corrected again when their records go" {
+  one = ledger_of([]).publish("2024")
+  two = ledger_of([closed_stay("2024-03-01", "2024-03-11")]).with_published(one).publish("2025")
+  expect corrections_of([], two) == [
+    "p1 2024 in 2025: nights_housed 0 to 10",
+    "p1 2024 in 2025: 6_months  to fell_short",
+    "p1 2024 in none: nights_housed 10 to 0",
+    "p1 2024 in none: 6_months fell_short to ",
+  ]
+}
+
+test "a spell whose dates move, with the same nights and outcome, has no correction" {
+  one = ledger_of([closed_stay("2024-03-01", "2024-03-11")]).publish("2024")
+  expect corrections_of([closed_stay("2024-04-01", "2024-04-11")], one).is_empty()
 }

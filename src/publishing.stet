@@ -11,6 +11,7 @@ data Publication {
   rules: Rules,
   figures: Figures,
   people: Map<Text, Standing>,
+  corrections: List<Correction>,  // Those that were new in that run, which are to earlier years.
 } where figures.period.year == year
 
 // A published year's name, and the cut-off of the run that published it.
@@ -42,6 +43,7 @@ pub fn Ledger.publish(self, year: Str) -> Publications fails CannotPublish {
     rules: @rules(),
     figures: @figures(period),
     people: @standings(period),
+    corrections: @new_corrections().map(new => Correction { ..new, reported_in: year }),
   }
 
   Publications { years: @publications + [publication] }

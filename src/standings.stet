@@ -44,6 +44,17 @@ fn Standing.is_empty(self) -> Bool {
     and @outcomes.is_empty()
 }
 
+// Someone who isn't listed has no nights and no outcomes.
+fn value_in(standings: Map<Text, Standing>, person: Str, figure: Figure) -> Value {
+  standing = standings.get(person)
+  match figure {
+    :nights_housed => :nights(standing?.nights_housed else 0)
+    :nights_bridged => :nights(standing?.nights_bridged else 0)
+    :nights_unconfirmed => :nights(standing?.nights_unconfirmed else 0)
+    :milestone(months) => :outcome(standing?.finding(months)?.1)
+  }
+}
+
 fn SpellPart.cells(self) -> SpellCells {
   (@spell_start, @from, @until, @nights_housed, @nights_bridged)
 }
