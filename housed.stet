@@ -4,7 +4,7 @@ pub module
 part src/corrections
 part src/figures
 part src/lemmas/totals
-part src/mismatches
+part src/mismatches, src/net_changes
 part src/publishing
 part src/standings
 part src/trail

@@ -5,13 +5,23 @@ import csv
 import time { Date }
 import unicode
 import ./src/calendar
-import ./housed { Figures, Ledger, Period }
+import ./housed { Figures, Ledger, NetChange, Period, PublishedYear, Tally }
 
-// The report, as two tables for people to read.
+const nights_headings: List<Text> = [
+  "People housed", "Nights housed", "Nights bridged", "Nights unconfirmed",
+]
+
+const milestone_headings: List<Text> = [
+  "Months", "Reached", "Fell short", "Lost contact", "Too recent",
+]
+
+// The report, as two tables for people to read, and two more if a published year has corrections.
 pub fn report(ledger: Ledger) -> Text {
   all_figures = ledger.report()
-  var text =
-    "As of {ledger.as_of()}\n\n{nights_table(all_figures)}\n{milestones_table(all_figures)}"
+  published = ledger.published_years()
+  var text = "As of {ledger.as_of()}\n{published_lines(published)}\n"
+  text.add("{nights_table(all_figures)}\n{milestones_table(all_figures)}")
+  if not published.is_empty() { text.add("\n{corrections_section(ledger.net_changes())}") }
 
   unused = ledger.unmatched_check_ins().size
   if unused > 0 {
@@ -71,6 +81,23 @@ pub fn unmatched(ledger: Ledger) -> Text {
   sheet.take_text()
 }
 
+// Every correction to a published year, as CSV.
+pub fn corrections(ledger: Ledger) -> Text {
+  var sheet = new_sheet(["person", "year", "reported_in", "figure", "was", "now"])
+  for row in ledger.corrections() {
+    sheet.write_row([
+      row.person,
+      row.year,
+      report_name(row.reported_in),
+      "{row.figure}",
+      "{row.was}",
+      "{row.now}",
+    ])
+  }
+
+  sheet.take_text()
+}
+
 // An auditor will open these in a spreadsheet, which mustn't run an id as a formula.
 fn new_sheet(header: [Text]) -> csv.Writer {
   var sheet = csv.Writer.for_people(',', line_ending: :lf)
@@ -78,36 +105,74 @@ fn new_sheet(header: [Text]) -> csv.Writer {
   sheet
 }
 
+// These are laid out as a table so that a control character in a name is replaced, as it is below.
+fn published_lines(published: [PublishedYear]) -> Text {
+  lines: List<List<Text>> = published.map(year => ["{year.name} was published as of {year.as_of}"])
+  unicode.format_table(lines, [:left])
+}
+
 fn nights_table(all_figures: [Figures]) -> Text {
-  var rows: List<List<Text>> = [
-    ["Year", "People housed", "Nights housed", "Nights bridged", "Nights unconfirmed"],
-  ]
-  for figures in all_figures {
+  rows = all_figures.map(figures => {
     counts = [
       figures.people_housed,
       figures.nights_housed,
       figures.nights_bridged,
       figures.nights_unconfirmed,
     ]
-    rows.push([title(figures.period)] + counts.map(count => count.with_commas()))
-  }
+    [title(figures.period)] + counts.map(count => count.with_commas())
+  })
 
-  unicode.format_table(rows, [:left, :right, :right, :right, :right])
+  lay_out(["Year"], nights_headings, rows)
 }
 
 fn milestones_table(all_figures: [Figures]) -> Text {
-  var rows: List<List<Text>> = [
-    ["Year", "Months", "Reached", "Fell short", "Lost contact", "Too recent"],
-  ]
-  for figures in all_figures {
-    for tally in figures.milestones {
-      counts = [tally.months, tally.reached, tally.fell_short, tally.lost_contact, tally.too_recent]
-      rows.push([title(figures.period)] + counts.map(count => count.with_commas()))
-    }
-  }
+  rows = all_figures.flat_map(figures => figures.milestones.map(tally => {
+    [title(figures.period), tally.months.with_commas()]
+      + outcome_counts(tally).map(count => count.with_commas())
+  }))
 
-  unicode.format_table(rows, [:left, :right, :right, :right, :right, :right])
+  lay_out(["Year"], milestone_headings, rows)
 }
+
+fn corrections_section(changes: [NetChange]) -> Text {
+  if changes.is_empty() { return "Corrections: none\n" }
+  "Corrections\n\n{net_nights_table(changes)}\n{net_milestones_table(changes)}"
+}
+
+fn net_nights_table(changes: [NetChange]) -> Text {
+  rows = changes.filter_map(change => {
+    net = try change.nights
+    counts = [net.people_housed, net.nights_housed, net.nights_bridged, net.nights_unconfirmed]
+    [change.year, report_name(change.reported_in)] + counts.map(signed)
+  })
+
+  lay_out(["Year", "Reported in"], nights_headings, rows)
+}
+
+fn net_milestones_table(changes: [NetChange]) -> Text {
+  rows = changes.flat_map(change => change.milestones.map(tally => {
+    [change.year, report_name(change.reported_in), tally.months.with_commas()]
+      + outcome_counts(tally).map(signed)
+  }))
+
+  lay_out(["Year", "Reported in"], milestone_headings, rows)
+}
+
+fn outcome_counts(tally: Tally) -> [Int; 4] {
+  [tally.reached, tally.fell_short, tally.lost_contact, tally.too_recent]
+}
+
+// The columns of names come first and are aligned left, and those of numbers are aligned right.
+fn lay_out(names: [Text], numbers: [Text], rows: [List<Text>]) -> Text {
+  alignments = names.map(_ => unicode.Align.left) + numbers.map(_ => unicode.Align.right)
+  unicode.format_table([names + numbers] + rows, alignments)
+}
+
+fn signed(change: Int) -> Text {
+  if change > 0 { "+{change.with_commas()}" } else { change.with_commas() }
+}
+
+fn report_name(reported_in: Text?) -> Text { reported_in else "(new)" }
 
 // A year's name, or else the dates of a time that's outside the years.
 fn title(period: Period) -> Text {

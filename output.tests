@@ -46,3 +46,70 @@ test "a milestone's date is left empty if it's past the end of the calendar" {
   expect outcomes(ledger_of([open_stay("9999-12-01")], as_of: "9999-12-31")).lines()[1..]
     == [`"p1","(from 2026-01-01)","6","too_recent","9999-12-01","","9999-12-01"`]
 }
+
+fn corrected(before: [Stay], after: [Stay], check_ins: [CheckIn] = []) -> Ledger {
+  ledger_of(after, check_ins).with_published(ledger_of(before).publish("2025"))
+}
+
+test "each net change is under its own heading, before the unmatched check-ins" {
+  before = for_people(4, "lost", open_stay("2025-01-01"))
+  after = for_people(1, "reached", closed_stay("2025-01-01", "2025-03-01"))
+    + for_people(1, "reached", closed_stay("2025-03-08", "2025-12-01"))
+    + for_people(2, "short", closed_stay("2025-01-01", "2025-01-11"))
+    + for_people(5, "recent", open_stay("2025-12-22"))
+  expect report(corrected(before, after, [seen("2025-03-01")])).lines() == [
+    "As of 2026-01-01",
+    "2025 was published as of 2026-01-01",
+    "",
+    "Year  People housed  Nights housed  Nights bridged  Nights unconfirmed",
+    "2025              0              0               0               1,460",
+    "",
+    "Year  Months  Reached  Fell short  Lost contact  Too recent",
+    "2025       6        0           0             4           0",
+    "",
+    "Corrections",
+    "",
+    "Year  Reported in  People housed  Nights housed  Nights bridged  Nights unconfirmed",
+    "2025  (new)                   +3           +347              +7              -1,410",
+    "",
+    "Year  Reported in  Months  Reached  Fell short  Lost contact  Too recent",
+    "2025  (new)             6       +1          +2            -4          +5",
+    "",
+    "Check-ins that fell in no stay, and weren't used as evidence: 1",
+  ]
+}
+
+test "a table of corrections has only its header if nobody has a correction in it" {
+  stay = closed_stay("2025-01-01", "2025-01-11")
+  expect report(corrected([stay], [closed_stay("2025-01-01", "2025-01-10")])).lines()[11..] == [
+    "Year  Reported in  People housed  Nights housed  Nights bridged  Nights unconfirmed",
+    "2025  (new)                    0             -1               0                   0",
+    "",
+    "Year  Reported in  Months  Reached  Fell short  Lost contact  Too recent",
+  ]
+
+  late = closed_stay("2025-12-21", "2025-12-31")
+  expect report(corrected([stay], [late])).lines()[11..] == [
+    "Year  Reported in  People housed  Nights housed  Nights bridged  Nights unconfirmed",
+    "",
+    "Year  Reported in  Months  Reached  Fell short  Lost contact  Too recent",
+    "2025  (new)             6        0          -1             0          +1",
+  ]
+}
+
+test "corrections are listed by person and figure, and an id can't run as a formula" {
+  stay = closed_stay("2025-01-01", "2025-01-11")
+  ledger = corrected([stay], [Stay { ..stay, person: "=1+1" }])
+  expect csv.rows(corrections(ledger), ',').map(row => row.join(",")) == [
+    "person,year,reported_in,figure,was,now",
+    "'=1+1,2025,(new),nights_housed,0,10",
+    "'=1+1,2025,(new),6_months,,fell_short",
+    "p1,2025,(new),nights_housed,10,0",
+    "p1,2025,(new),6_months,fell_short,",
+  ]
+}
+
+test "a line break in a published year's name starts no line" {
+  expect published_lines([PublishedYear { name: "a\nb", as_of: date("2026-01-01") }])
+    == "a\u{fffd}b was published as of 2026-01-01\n"
+}
