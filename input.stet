@@ -1,10 +1,13 @@
-// Reads definitions from JSON, and records from CSV.
+// Reads definitions from JSON, records from CSV, and publication files.
 pub module
 
 import csv
 import json
 import unicode
-import ./housed { CheckIn, Definitions, Id, Stay }
+import ./src/checksum
+import ./housed { CheckIn, Definitions, Id, Publications, Stay }
+
+pub type DamagedFile = checksum.DamagedFile
 
 // An unknown name is refused, so that a misspelled rule isn't quietly left out.
 pub fn definitions(text: Str) -> Definitions fails json.Error {
@@ -31,6 +34,11 @@ pub fn check_ins(text: Str) -> List<CheckIn> fails csv.ParseError | csv.RecordEr
   }
 
   rows
+}
+
+// Reads what `output.publications` wrote. It takes bytes, since a damaged file may not be text.
+pub fn publications(file: [u8]) -> Publications fails DamagedFile | json.Error {
+  json.decode_saved<Publications>(checksum.verified(file))
 }
 
 fn records<T: csv.Csv + Owned>(text: Str) -> List<T> {

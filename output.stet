@@ -2,10 +2,12 @@
 pub module
 
 import csv
+import json
 import time { Date }
 import unicode
 import ./src/calendar
-import ./housed { Figures, Ledger, NetChange, Period, PublishedYear, Tally }
+import ./src/checksum
+import ./housed { Figures, Ledger, NetChange, Period, Publications, PublishedYear, Tally }
 
 const nights_headings: List<Text> = [
   "People housed", "Nights housed", "Nights bridged", "Nights unconfirmed",
@@ -97,6 +99,9 @@ pub fn corrections(ledger: Ledger) -> Text {
 
   sheet.take_text()
 }
+
+// A publication file: a line of JSON, and then a line with its checksum.
+pub fn publications(published: Publications) -> Text { checksum.added_to(json.encode(published)) }
 
 // An auditor will open these in a spreadsheet, which mustn't run an id as a formula.
 fn new_sheet(header: [Text]) -> csv.Writer {

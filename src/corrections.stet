@@ -4,6 +4,8 @@ part of housed
 // One of the things that a year says about a person.
 pub type Figure = nights_housed | nights_bridged | nights_unconfirmed | milestone(Months)
 
+pub Figure is Json
+
 pub Figure is Shown {
   fn text(self) -> Text {
     match self {
@@ -17,6 +19,8 @@ pub Figure is Shown {
 
 // A milestone's value is an outcome, or none if the year doesn't count the person for it.
 pub type Value = nights(Int) | outcome(Outcome?)
+
+pub Value is Json
 
 pub Value is Shown {
   fn text(self) -> Text {

@@ -2,6 +2,8 @@
 import housed {
   CheckIn, Correction, Definitions, GapRules, Ledger, Mismatch, Publications, PublishedYear, Stay,
 }
+import housed/input
+import housed/output
 import ./helpers { closed_stay, date, open_stay, seen, usual_gaps, year }
 
 fn two_years() -> Definitions {
@@ -174,4 +176,30 @@ test "someone who was only ever in a correction is corrected again when their re
 test "a spell whose dates move, with the same nights and outcome, has no correction" {
   one = ledger_of([closed_stay("2024-03-01", "2024-03-11")]).publish("2024")
   expect corrections_of([closed_stay("2024-04-01", "2024-04-11")], one).is_empty()
+}
+
+// Two years, with every kind of row and correction, and an id that JSON has to escape.
+fn sample() -> Publications {
+  stays = [open_stay("2024-01-01"), Stay { ..open_stay("2025-12-01"), person: "\"Zoë\"\n" }]
+  one = ledger_of(stays, as_of: "2025-01-01").publish("2024")
+  ledger_of(stays, [seen("2025-03-01")]).with_published(one).publish("2025")
+}
+
+test "a publication file reads back as it was written" {
+  expect input.publications(output.publications(sample())) == sample()
+}
+
+test "a publication file is refused if it's cut anywhere, or any bit or byte of it changes" {
+  file = output.publications(sample()).into_bytes()
+  expect input.publications("") fails :empty
+  for at in 0..file.size {
+    if at > 0 { expect input.publications(file[..at]) fails :altered }
+    expect input.publications(file[..at] + file[at + 1..]) fails :altered
+    expect input.publications(concat([file[..at + 1], "\n", file[at + 1..]])) fails :altered
+    for bit in 0..8 {
+      var changed = copy file
+      changed[at] ^= 1 << bit
+      expect input.publications(changed) fails :altered
+    }
+  }
 }

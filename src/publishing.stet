@@ -4,6 +4,9 @@ part of housed
 // Every year that has been published, earliest first. It's what a publication file holds.
 pub type Publications { years: List<Publication> } where years.size > 0
 
+// Save it through output.stet and input.stet, which add a checksum and verify it.
+pub Publications is Json { is_saved = true }
+
 // One year, as the run that published it reported it.
 data Publication {
   year: Text,
