@@ -9,14 +9,16 @@ import housed/output
 
 // Counts nights housed and tenancies sustained, for each reporting year.
 data Options {
-  definitions: cli.File,    // the years, milestones and gap rules, as JSON
-  stays: cli.File,          // CSV with the columns person, program, move_in, move_out and reason
-  check_ins: cli.File,      // CSV with the columns person, program and date
-  as_of: Date,              // the last day that the records are complete for
-  show: Listing = :report,  // what to print
-}
+  definitions: cli.File,  // the years, milestones and gap rules, as JSON
+  stays: cli.File,        // CSV with the columns person, program, move_in, move_out and reason
+  check_ins: cli.File,    // CSV with the columns person, program and date
+  as_of: Date,            // the last day that the records are complete for
+  show: Listing?,         // what to print, if not the report
+  publish: Text?,         // print a publication file for this year, in place of the report
+  published: cli.File?,   // the latest publication file
+} where show is none or publish is none, "--publish can't be used with --show"
 
-type Listing = report | spells | outcomes | unmatched
+type Listing = report | spells | outcomes | unmatched | corrections
 
 Options is cli.Cli {
   definitions as "DEFINITIONS"
@@ -24,6 +26,8 @@ Options is cli.Cli {
   check_ins as "CHECK_INS"
   as_of as "--as-of DATE"
   show as "--show"
+  publish as "--publish YEAR"
+  published as "--published FILE"
 }
 
 data BadFile { name: Text, problems: List<Text> }
@@ -48,9 +52,34 @@ fn load(options: Options) -> Ledger {
   }
 }
 
+fn with_published(take ledger: Ledger, options: Options) -> Ledger {
+  file = options.published else return ledger
+  contents = io.read(file.path())
+  published = input.publications(contents) catch e {
+    fail BadFile { name: file.text(), problems: ["{e}"] }
+  }
+
+  ledger.with_published(published) catch e {
+    name = if e is :earlier_cutoff(_) { file.text() } else { options.definitions.text() }
+    fail BadFile { name, problems: ["{e}"] }
+  }
+}
+
+fn answer(ledger: Ledger, options: Options) -> Text fails housed.CannotPublish {
+  if options.publish is some(year) { return output.publications(ledger.publish(year)) }
+
+  match options.show else :report {
+    :report => output.report(ledger)
+    :spells => output.spells(ledger)
+    :outcomes => output.outcomes(ledger)
+    :unmatched => output.unmatched(ledger)
+    :corrections => output.corrections(ledger)
+  }
+}
+
 fn main() -> u8 {
   options = cli.read<Options>("housed") catch e { return cli.report(e) }
-  ledger = load(options) catch e {
+  ledger = with_published(load(options), options) catch e {
     return match e {
       BadFile(bad) => {
         for problem in bad.problems {
@@ -63,11 +92,8 @@ fn main() -> u8 {
     }
   }
 
-  text = match options.show {
-    :report => output.report(ledger)
-    :spells => output.spells(ledger)
-    :outcomes => output.outcomes(ledger)
-    :unmatched => output.unmatched(ledger)
+  text = answer(ledger, options) catch e {
+    return io.report(1, "housed: {system.unquoted_line("{e}")}")
   }
 
   io.write_stdout(text) catch e { return io.report(3, "housed: output was lost: {e}") }

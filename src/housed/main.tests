@@ -197,3 +197,93 @@ test "an id can't run as a formula" with scenarios {
     expect run_command("{arguments} --show unmatched").stdout.contains("'=1+1")
   })
 }
+
+fn run_as_of(as_of: Str, options: Str = "") -> CommandResult {
+  run_command("{arguments.replace("2026-04-01", as_of)} {options}".trim())
+}
+
+fn printed(as_of: Str, options: Str) -> Text {
+  run = run_as_of(as_of, options)
+  expect run.exit_code == 0 and run.stderr == ""
+  run.stdout
+}
+
+fn publish_one() -> Text {
+  one = printed("2025-04-30", "--publish 2024/25")
+  write_file("ONE", one)
+  one
+}
+
+fn refusal(problem: Str) -> CommandResult {
+  CommandResult { exit_code: 1, stderr: "housed: {problem}\n" }
+}
+
+const corrections_header = "person,year,reported_in,figure,was,now"
+
+test "a year that has just been published has no corrections" with scenarios {
+  with_example(() => {
+    _ = publish_one()
+    expect printed("2025-04-30", "--published ONE")
+      == printed("2025-04-30", "")
+        .replace("As of 2025-04-30\n", "As of 2025-04-30\n2024/25 was published as of 2025-04-30\n")
+        .replace("\nCheck-ins that", "\nCorrections: none\n\nCheck-ins that")
+    expect printed("2025-04-30", "--published ONE --show corrections") == "{corrections_header}\n"
+  })
+}
+
+test "without a publication file, the corrections have only their header" with scenarios {
+  with_example(() => {
+    expect printed("2026-04-01", "--show corrections") == "{corrections_header}\n"
+  })
+}
+
+test "a year that's out of turn or isn't over can't be published" with scenarios {
+  with_example(() => {
+    expect run_as_of("2026-04-01", "--publish 2025/26")
+      == refusal("the year 2025/26 can't be published before 2024/25")
+    expect run_as_of("2026-04-01", "--publish 2030/31")
+      == refusal("the definitions have no year named 2030/31")
+    expect run_as_of("2025-03-31", "--publish 2024/25")
+      == refusal("the year 2024/25 needs a cut-off after its last day, 2025-03-31")
+    expect run_as_of("2025-04-01", "--publish 2024/25").exit_code == 0
+
+    _ = publish_one()
+    expect run_as_of("2026-04-01", "--published ONE --publish 2024/25")
+      == refusal("the year 2024/25 has already been published")
+    expect run_as_of("2025-04-29", "--published ONE")
+      == refusal("ONE: the cut-off is before 2025-04-30, which is the latest publication's")
+  })
+}
+
+test "a publication file that's empty, cut short or altered is refused" with scenarios {
+  with_example(() => {
+    one = publish_one()
+    write_file("ONE", "")
+    expect run_as_of("2026-04-01", "--published ONE") == refusal("ONE: the file is empty")
+
+    damaged: List<List<u8>> = [
+      one.bytes[..one.size / 2],
+      one.bytes.replace("406", "407"),
+      one.bytes.replace("\n", "\r\n"),
+      one.bytes.replace("a17", [0xff, '1', '7']),
+    ]
+    for contents in damaged {
+      write_file("ONE", contents)
+      expect run_as_of("2026-04-01", "--published ONE")
+        == refusal("ONE: the file has been cut short or altered, or isn't a publication file")
+    }
+  })
+}
+
+test "publishing with a listing, or a missing publication file, exits with 2" with scenarios {
+  with_example(() => {
+    for listing in Listing.all {
+      run = run_as_of("2025-04-30", "--publish 2024/25 --show {listing.name}")
+      expect run.exit_code == 2 and run.stdout == ""
+      expect run.stderr.contains("--publish can't be used with --show")
+    }
+
+    expect run_as_of("2026-04-01", "--published x")
+      == CommandResult { exit_code: 2, stderr: "housed: \"x\": no such file or folder\n" }
+  })
+}
