@@ -85,19 +85,27 @@ pub fn unmatched(ledger: Ledger) -> Text {
 
 // Every correction to a published year, as CSV.
 pub fn corrections(ledger: Ledger) -> Text {
-  var sheet = new_sheet(["person", "year", "reported_in", "figure", "was", "now"])
+  var text = sheet_row(["person", "year", "reported_in", "figure", "was", "now"])
   for row in ledger.corrections() {
-    sheet.write_row([
+    cells = [
       row.person,
       row.year,
       report_name(row.reported_in),
       "{row.figure}",
       "{row.was}",
       "{row.now}",
-    ])
+    ]
+
+    // The writer for spreadsheets would quote the whole row for the sake of "(new)". So it's only
+    // given a new correction if it has something to escape or quote in the person or the year.
+    if row.reported_in is none and sheet_row(cells[..2]) == "{row.person},{row.year}\n" {
+      csv.add_exact_row(edit text, cells, ',', line_ending: :lf)
+    } else {
+      text.add(sheet_row(cells))
+    }
   }
 
-  sheet.take_text()
+  text
 }
 
 // A publication file: a line of JSON, and then a line with its checksum.
@@ -108,6 +116,11 @@ fn new_sheet(header: [Text]) -> csv.Writer {
   var sheet = csv.Writer.for_people(',', line_ending: :lf)
   sheet.write_row(header)
   sheet
+}
+
+fn sheet_row(cells: [Text]) -> Text {
+  var sheet = new_sheet(cells)
+  sheet.take_text()
 }
 
 // These are laid out as a table so that a control character in a name is replaced, as it is below.

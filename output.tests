@@ -99,11 +99,13 @@ test "a table of corrections has only its header if nobody has a correction in i
 
 test "corrections are listed by person and figure, and an id can't run as a formula" {
   stay = closed_stay("2025-01-01", "2025-01-11")
-  ledger = corrected([stay], [Stay { ..stay, person: "=1+1" }])
-  expect csv.rows(corrections(ledger), ',').map(row => row.join(",")) == [
+  ledger = corrected([stay], [Stay { ..stay, person: "=1+1" }, Stay { ..stay, person: "a;=1" }])
+  expect corrections(ledger).lines() == [
     "person,year,reported_in,figure,was,now",
-    "'=1+1,2025,(new),nights_housed,0,10",
-    "'=1+1,2025,(new),6_months,,fell_short",
+    `"'=1+1","2025","(new)","nights_housed","0","10"`,
+    `"'=1+1","2025","(new)","6_months","","fell_short"`,
+    `"a;'=1","2025","(new)","nights_housed","0","10"`,
+    `"a;'=1","2025","(new)","6_months","","fell_short"`,
     "p1,2025,(new),nights_housed,10,0",
     "p1,2025,(new),6_months,fell_short,",
   ]

@@ -287,3 +287,227 @@ test "publishing with a listing, or a missing publication file, exits with 2" wi
       == CommandResult { exit_code: 2, stderr: "housed: \"x\": no such file or folder\n" }
   })
 }
+
+fn corrections_as_of(as_of: Str, file: Str) -> List<Text> {
+  lines = printed(as_of, "--published {file} --show corrections").lines().map(line => Text(line))
+  expect lines[0] == corrections_header
+  lines[1..]
+}
+
+// The report's lines, with one space between cells.
+fn report_as_of(as_of: Str, file: Str) -> List<Text> {
+  printed(as_of, "--published {file}").lines().map(line => line.words().list().join(" "))
+}
+
+// The rows of both tables of corrections.
+fn net_rows(report: [Text]) -> List<Text> {
+  heading = report.find("Corrections") else panic("the report has corrections")
+  report[heading..].filter(line => line.starts_with("202"))
+}
+
+fn first_corrections(reported_in: Str) -> List<Text> {
+  [
+    "a17,2024/25,{reported_in},nights_housed,214,335",
+    "a17,2024/25,{reported_in},nights_unconfirmed,121,0",
+    "a17,2024/25,{reported_in},12_months,lost_contact,",
+  ]
+}
+
+test "a year later, the published year is as it was, and late evidence is a correction"
+    with scenarios {
+  with_example(() => {
+    _ = publish_one()
+    expect report_as_of("2026-04-01", "ONE") == [
+      "As of 2026-04-01",
+      "2024/25 was published as of 2025-04-30",
+      "",
+      "Year People housed Nights housed Nights bridged Nights unconfirmed",
+      "2024/25 3 406 12 121",
+      "2025/26 4 685 14 260",
+      "",
+      "Year Months Reached Fell short Lost contact Too recent",
+      "2024/25 6 1 1 0 0",
+      "2024/25 12 0 1 1 0",
+      "2025/26 6 1 0 1 1",
+      "2025/26 12 1 1 1 1",
+      "",
+      "Corrections",
+      "",
+      "Year Reported in People housed Nights housed Nights bridged Nights unconfirmed",
+      "2024/25 (new) 0 +121 0 -121",
+      "",
+      "Year Reported in Months Reached Fell short Lost contact Too recent",
+      "2024/25 (new) 12 0 0 -1 0",
+      "",
+      "Check-ins that fell in no stay, and weren't used as evidence: 1",
+    ]
+    expect corrections_as_of("2026-04-01", "ONE") == first_corrections("(new)")
+    expect printed("2026-04-01", "--published ONE --show spells")
+      .contains("\na17,2024/25,2024-05-01,2024-05-01,2024-12-01,214,0\n")
+    expect printed("2026-04-01", "--published ONE --show outcomes")
+      .contains("\na17,2024/25,12,lost_contact,2024-05-01,2025-05-01,2024-12-01\n")
+    expect printed("2026-04-01", "--published ONE --show unmatched")
+      == printed("2026-04-01", "--show unmatched")
+  })
+}
+
+test "published corrections stay as they were, and new ones follow them" with scenarios {
+  with_example(() => {
+    _ = publish_one()
+    write_file("TWO", printed("2026-04-01", "--published ONE --publish 2025/26"))
+    expect corrections_as_of("2026-04-01", "TWO") == first_corrections("2025/26")
+    before = report_as_of("2026-04-01", "TWO")
+
+    write_file("check-ins.csv", check_ins_file.replace("2026-04-01", "2025-03-01"))
+    after = report_as_of("2026-04-01", "TWO")
+    expect after[..15] == before[..15] and after[14] == "Corrections"
+    expect after[2] == "2025/26 was published as of 2026-04-01"
+    expect corrections_as_of("2026-04-01", "TWO")
+      == first_corrections("2025/26") + [
+        "a17,2024/25,(new),nights_housed,335,304",
+        "a17,2024/25,(new),nights_unconfirmed,0,31",
+        "a17,2024/25,(new),12_months,,lost_contact",
+        "a17,2025/26,(new),nights_housed,365,0",
+        "a17,2025/26,(new),nights_unconfirmed,0,365",
+        "a17,2025/26,(new),12_months,reached,",
+      ]
+    expect net_rows(after) == [
+      "2024/25 2025/26 0 +121 0 -121",
+      "2024/25 (new) 0 -31 0 +31",
+      "2025/26 (new) -1 -365 0 +365",
+      "2024/25 2025/26 12 0 0 -1 0",
+      "2024/25 (new) 12 0 0 +1 0",
+      "2025/26 (new) 12 -1 0 0 0",
+    ]
+  })
+}
+
+test "late evidence moves a claim back" with scenarios {
+  with_example(() => {
+    write_stays(["a,flats,2024-08-01,,", "a,respite,2025-03-01,2025-10-01,"])
+    write_file("check-ins.csv", "person,program,date\na,flats,2024-12-01\na,flats,2026-05-01\n")
+    _ = publish_one()
+    write_file("TWO", printed("2026-04-01", "--published ONE --publish 2025/26"))
+    corrections = corrections_as_of("2026-06-01", "TWO")
+    expect corrections.filter(row => row.contains(",6_months,")) == [
+      "a,2024/25,2025/26,6_months,too_recent,lost_contact",
+      "a,2024/25,(new),6_months,lost_contact,reached",
+      "a,2025/26,(new),6_months,reached,",
+    ]
+
+    report = report_as_of("2026-06-01", "TWO")
+    expect report.has("2025/26 6 1 0 0 0") and report.has("(from 2026-04-01) 1 30 0 31")
+    expect not corrections.any(row => row.contains("(from"))
+  })
+}
+
+fn publish_one_stay() {
+  write_stays(["a,flats,2024-09-01,2025-06-01,"])
+  write_file("ONE", printed("2025-06-30", "--publish 2024/25"))
+}
+
+test "a corrected record moves a claim on" with scenarios {
+  with_example(() => {
+    publish_one_stay()
+    write_stays(["a,flats,2024-11-01,2025-06-01,"])
+    report = report_as_of("2025-06-30", "ONE")
+    expect report[4..6] == ["2024/25 1 212 0 0", "2025/26 1 61 0 0"]
+    expect report.has("2024/25 6 1 0 0 0") and report.has("2025/26 6 1 0 0 0")
+    expect corrections_as_of("2025-06-30", "ONE")
+      == ["a,2024/25,(new),nights_housed,212,151", "a,2024/25,(new),6_months,reached,"]
+  })
+}
+
+test "an old copy with another move-in still counts, and so hides its correction" with scenarios {
+  with_example(() => {
+    publish_one_stay()
+    write_stays(["a,flats,2024-09-01,2025-06-01,", "a,flats,2024-11-01,2025-06-01,"])
+    expect corrections_as_of("2025-06-30", "ONE").is_empty()
+  })
+}
+
+test "corrections that net to zero still have their rows" with scenarios {
+  with_example(() => {
+    publish_one_stay()
+    write_stays(["b,flats,2024-09-01,2025-06-01,"])
+    expect net_rows(report_as_of("2025-06-30", "ONE"))
+      == ["2024/25 (new) 0 0 0 0", "2024/25 (new) 6 0 0 0 0"]
+    expect corrections_as_of("2025-06-30", "ONE") == [
+      "a,2024/25,(new),nights_housed,212,0",
+      "a,2024/25,(new),6_months,reached,",
+      "b,2024/25,(new),nights_housed,0,212",
+      "b,2024/25,(new),6_months,,reached",
+    ]
+  })
+}
+
+const years_start = `"years": [`
+
+fn with_year(name: Str, first_day: Str, last_day: Str) -> Text {
+  years_start
+    + "\{ \"name\": \"{name}\", \"first_day\": \"{first_day}\", \"last_day\": \"{last_day}\" },"
+}
+
+test "definitions that would judge a published year differently are refused" with scenarios {
+  differs = "differs from the latest publication's"
+  changes: List<(Text, Text, Text)> = [
+    (`"max_nights": 7`, `"max_nights": 8`, "max_nights {differs}"),
+    (`"hospital": 60`, `"hospital": 30`, "the gap limit for hospital is missing, or {differs}"),
+    (`days": 90`, `days": 91`, "lost_after_days {differs}"),
+    ("[6, 12]", "[6]", "milestone_months {differs}"),
+    (
+      "2024/25",
+      "2024",
+      "the published year 2024/25 is missing, or has another name or other dates",
+    ),
+    (
+      years_start,
+      with_year("2023/24", "2023-04-01", "2024-03-31"),
+      "the year 2023/24 is new, and is before the published year 2024/25",
+    ),
+  ]
+  with_example(() => {
+    _ = publish_one()
+    for (from, to, problem) in changes {
+      write_file("definitions.json", definitions_file.replace(from, to))
+      expect run_as_of("2026-04-01", "--published ONE") == refusal("definitions.json: {problem}")
+    }
+  })
+}
+
+test "a later year, another reason or another order is accepted" with scenarios {
+  changes: List<(Text, Text)> = [
+    (years_start, with_year("2026/27", "2026-04-01", "2027-03-31")),
+    (`"moved": 7`, `"prison": 30, "moved": 7`),
+    ("[6, 12]", "[12, 6]"),
+  ]
+  with_example(() => {
+    _ = publish_one()
+    for (from, to) in changes {
+      expect definitions_file.contains(from)
+      write_file("definitions.json", definitions_file.replace(from, to))
+      expect corrections_as_of("2026-04-01", "ONE") == first_corrections("(new)")
+    }
+  })
+}
+
+test "the order of the records doesn't change a publication file" with scenarios {
+  with_example(() => {
+    one = publish_one()
+    for (name, contents) in [("stays.csv", stays_file), ("check-ins.csv", check_ins_file)] {
+      lines = contents.utf8_lossy().lines().map(line => Text(line))
+      write_file(name, (lines[..1] + lines[1..].reversed()).join("\n"))
+    }
+
+    expect publish_one() == one
+  })
+}
+
+test "records with a clash can't be published, or be reported beside a publication" with scenarios {
+  with_example(() => {
+    _ = publish_one()
+    write_stays(["a,flats,2024-05-01,2024-11-01,", "a,flats,2024-05-01,2024-06-01,"])
+    run = run_as_of("2026-04-01", each("--publish 2024/25", "--published ONE"))
+    expect run.exit_code == 1 and run.stdout == "" and run.stderr.contains("more than one move-out")
+  })
+}
