@@ -4,9 +4,12 @@ import random
 import time { Date }
 import ./helpers { date }
 import housed {
-  CheckIn, Clash, ClashingStays, Definitions, Figures, Finding, GapRules, Ledger, Months, Outcome,
-  Period, SpellPart, Stay, Tally, Year,
+  CheckIn, Clash, ClashingStays, Correction, Definitions, Figure, Figures, Finding, GapRules,
+  Ledger, Months, NetChange, NetNights, Outcome, Period, PublishedYear, SpellPart, Stay, Tally,
+  Value, Year,
 }
+import housed/input
+import housed/output
 
 const month_lengths = [31, 28, 31, 30, 31, 30, 31, 31, 30, 31, 30, 31]
 const people = ["p1", "p2"]
@@ -299,6 +302,13 @@ fn spans(world: World) -> List<Span> {
   found
 }
 
+fn everyone_in(world: World) -> List<Person> {
+  people.map(name => {
+    known = known_stays(world, name)
+    Person { name, runs: runs(world, known), known }
+  })
+}
+
 fn Person.is_housed(self, night: Int) -> Bool {
   @known.any(stay => stay.start <= night < stay.last)
 }
@@ -431,10 +441,7 @@ fn compare_with_model(world: World) {
 
   ledger = ledger_of(world)
   all_spans = spans(world)
-  everyone = people.map(name => {
-    known = known_stays(world, name)
-    Person { name, runs: runs(world, known), known }
-  })
+  everyone = everyone_in(world)
 
   expect ledger.as_of() == to_date(world.as_of)
   expect ledger.report() == all_spans.filter_map(span => figures(world, everyone, span))
@@ -597,5 +604,253 @@ test "a later cut-off never takes back a night or a claim, or moves a claim late
           and after.period.first <= before.period.first
       })
     }
+  }
+}
+
+// The rest of this file is about publishing. The model keeps no figures and no corrections. It
+// keeps the records of each run that published a year, and works everything out from those again.
+data Edition { world: World, everyone: List<Person> }
+
+fn edition_of(world: World) -> Edition { Edition { world, everyone: everyone_in(world) } }
+
+fn years_of(world: World) -> List<Span> {
+  spans(world).filter(span => span.period.year is not none)
+}
+
+fn Span.name(self) -> Text { @period.year else panic("that's a year") }
+
+fn Edition.row(self, who: [Person], year: Span) -> Figures {
+  figures(@world, who, year) else panic("a year always has a row")
+}
+
+fn Edition.values(self, at: Size, year: Span) -> List<(Figure, Value)> {
+  alone = @everyone[at..at + 1]
+  row = @row(alone, year)
+  var values: List<(Figure, Value)> = [
+    (:nights_housed, :nights(row.nights_housed)),
+    (:nights_bridged, :nights(row.nights_bridged)),
+    (:nights_unconfirmed, :nights(row.nights_unconfirmed)),
+  ]
+  for months in milestones(@world) {
+    values.push(
+      (:milestone(months), :outcome(findings(@world, alone, year, months).first()?.outcome))
+    )
+  }
+
+  values
+}
+
+// Each publication brings all the earlier years up to date, so a run's corrections are where it
+// differs from the run that published last.
+fn corrections(
+  before: Edition,
+  after: Edition,
+  year: Span,
+  reported_in: Text?,
+) -> List<Correction> {
+  var found = List<Correction>()
+  for at, person in people {
+    restated = after.values(at, year)
+    for place, (figure, was) in before.values(at, year) {
+      now = restated[place].1
+      if was != now {
+        found.push(Correction { person, year: year.name(), reported_in, figure, was, now })
+      }
+    }
+  }
+
+  found
+}
+
+// Subtracts one run's row from the other's. `found` only decides which rows there are.
+fn net_change(was: Figures, now: Figures, found: [Correction]) -> NetChange? {
+  first = try found.first()
+  var tallies = List<Tally>()
+  for at, tally in now.milestones {
+    if not found.any(row => row.figure == :milestone(tally.months)) { continue }
+    tallies.push(Tally {
+      months: tally.months,
+      reached: tally.reached - was.milestones[at].reached,
+      fell_short: tally.fell_short - was.milestones[at].fell_short,
+      lost_contact: tally.lost_contact - was.milestones[at].lost_contact,
+      too_recent: tally.too_recent - was.milestones[at].too_recent,
+    })
+  }
+
+  nights = NetNights {
+    people_housed: now.people_housed - was.people_housed,
+    nights_housed: now.nights_housed - was.nights_housed,
+    nights_bridged: now.nights_bridged - was.nights_bridged,
+    nights_unconfirmed: now.nights_unconfirmed - was.nights_unconfirmed,
+  }
+
+  NetChange {
+    year: first.year,
+    reported_in: first.reported_in,
+    nights: if found.any(row => row.now is :nights(_)) { nights } else { none },
+    milestones: tallies,
+  }
+}
+
+// `editions` has the run that published each year, and then this run.
+fn compare_corrections(ledger: Ledger, editions: [Edition], years: [Span]) {
+  var all_found = List<Correction>(), changes = List<NetChange>()
+  for at in 1..editions.size {
+    before = editions[at - 1]
+    after = editions[at]
+    reported_in: Text? = if at == editions.size - 1 { none } else { years[at].name() }
+    for year in years[..at] {
+      found = corrections(before, after, year, reported_in)
+      change = net_change(before.row(before.everyone, year), after.row(after.everyone, year), found)
+      if change is some(net) { changes.push(net) }
+      all_found.extend(found)
+    }
+  }
+
+  expect ledger.corrections() == all_found
+  expect ledger.net_changes() == changes
+}
+
+fn compare_rows(ledger: Ledger, editions: [Edition], years: [Span]) {
+  now = editions[editions.size - 1]
+  var rows = List<Figures>(), found = List<Finding>()
+  var parts = people.map(_ => List<SpellPart>())
+  for span in spans(now.world) {
+    source =
+      editions.get(years.find_where(year => year.period == span.period) else editions.size) else now
+    if figures(source.world, source.everyone, span) is some(row) { rows.push(row) }
+    for months in milestones(now.world) {
+      found.append(findings(source.world, source.everyone, span, months))
+    }
+
+    for at, person in source.everyone {
+      parts[at].append(person.runs.filter_map(run => spell_part(person, run, span)))
+    }
+  }
+
+  expect ledger.report() == rows
+  expect ledger.findings() == found
+  expect ledger.spell_parts() == parts.flat_map(own => own)
+  expect ledger.unmatched_check_ins() == unmatched(now.world)
+  expect ledger.published_years() == List.filled_by(editions.size - 1, at => PublishedYear {
+    name: years[at].name(),
+    as_of: to_date(editions[at].world.as_of),
+  })
+}
+
+// Loses some records, and gains some from another world. Now and then the two people swap ids.
+fn draw_later_world(edit rng: random.Rng, world: World, earliest: Int) -> World {
+  loop {
+    other = draw_world(edit rng)
+    shift = world.begins - other.begins
+    var rows = world.rows.filter(_ => rng.below(6) > 0)
+    var visits = world.visits.filter(_ => rng.below(6) > 0)
+    for row in other.rows.first_items(rng.below(3)) {
+      rows.push(Row { ..row, start: row.start + shift, end: row.end.map(end => end + shift) })
+    }
+
+    for visit in other.visits.first_items(rng.below(4)) {
+      visits.push(Visit { ..visit, day: visit.day + shift })
+    }
+
+    if rng.below(8) == 0 {
+      for edit row in rows {
+        row.person = if row.person == "p1" { "p2" } else { "p1" }
+      }
+    }
+
+    as_of = max(earliest, world.as_of) + rng.below(2) * rng.below(40)
+    later = World { ..world, rows, visits, as_of }
+    if clashes(later).is_empty() { return later }
+  }
+}
+
+// Publishes each year in turn, through its file, and looks at one more run after each.
+fn publish_every_year(edit rng: random.Rng, look: fn(Ledger, [Edition], [Span])) {
+  var world = draw_accepted_world(edit rng), editions = List<Edition>(), file = ""
+  world.as_of = world.begins
+  years = years_of(world)
+  for year in years {
+    world = draw_later_world(edit rng, world, year.last + 1)
+    file = publication_file(world, file, year)
+    editions.push(edition_of(world))
+
+    later = draw_later_world(edit rng, world, world.as_of)
+    look(ledger_after(later, file), editions + [edition_of(later)], years)
+  }
+}
+
+fn ledger_after(world: World, file: Str) -> Ledger {
+  if file.is_empty() { return ledger_of(world) }
+  ledger_of(world).with_published(input.publications(file))
+}
+
+fn publication_file(world: World, earlier: Str, year: Span) -> Text {
+  file = output.publications(ledger_after(world, earlier).publish(year.name()))
+
+  backward = World { ..world, rows: world.rows.reversed(), visits: world.visits.reversed() }
+  expect output.publications(ledger_after(backward, earlier).publish(year.name())) == file
+  file
+}
+
+test "published years and their corrections match the model, as the records change" (seed: u64) {
+  var rng = random.new(seed)
+  for _ in 0..10 {
+    publish_every_year(edit rng, (ledger, editions, years) => {
+      compare_rows(ledger, editions, years)
+      compare_corrections(ledger, editions, years)
+    })
+  }
+}
+
+// Adds up the listings as an auditor would, with no regard to years' or corrections' order.
+fn net_totals(ledger: Ledger) -> Map<(Text, Text?, Text), Int> {
+  var totals = Map<(Text, Text?, Text), Int>()
+  for piece in ledger.spell_parts() {
+    totals.get_or_insert(
+      (piece.person, piece.period.year, "nights_housed"),
+      0,
+    ) += piece.nights_housed
+    totals.get_or_insert(
+      (piece.person, piece.period.year, "nights_bridged"),
+      0,
+    ) += piece.nights_bridged
+  }
+
+  for row in ledger.findings() {
+    totals.increment((row.person, row.period.year, "{row.months}_months {row.outcome}"))
+  }
+
+  for row in ledger.corrections().filter(change => change.figure is not :nights_unconfirmed) {
+    for (value, sign) in [(row.was, -1), (row.now, 1)] {
+      (column, amount) = match value {
+        :nights(count) => ("{row.figure}", count)
+        :outcome(outcome) => ("{row.figure} {value}", Int(outcome is not none))
+      }
+
+      totals.get_or_insert((row.person, row.year, column), 0) += sign * amount
+    }
+  }
+
+  totals.retain((_, total) => total != 0)
+  totals
+}
+
+test "net of corrections, the listings are as if nothing was published, and claim nobody twice" (
+  seed: u64,
+) {
+  var rng = random.new(seed)
+  for _ in 0..10 {
+    publish_every_year(edit rng, (ledger, editions, _) => {
+      totals = net_totals(ledger)
+      expect totals == net_totals(ledger_of(editions[editions.size - 1].world))
+
+      var claims = Map<(Text, Text), Int>()
+      for (person, _, column), total in totals {
+        if column.ends_with("reached") { claims.get_or_insert((person, column), 0) += total }
+      }
+
+      expect claims.all((_, count) => count == 1)
+    })
   }
 }
