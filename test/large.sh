@@ -43,7 +43,9 @@ awk 'BEGIN {
   }
 }'
 
-show() { "$PROGRAM" definitions.json stays.csv check-ins.csv --as-of 2026-01-01 --show "$1" > "$1"; }
+run() { "$PROGRAM" definitions.json stays.csv check-ins.csv "$@"; }
+
+show() { run --as-of 2026-01-01 --show "$@" > "$1"; }
 
 expect_row() {
   tr -s ' ' < report | grep -qxF "$1" || { echo "expected the row '$1' in:"; cat report; exit 1; }
@@ -67,6 +69,30 @@ expect_lines outcomes 200004
 
 show unmatched
 expect_lines unmatched 1
+
+# 2024 is published, and then each of the 200,000 turns out to have stayed a night longer. That's
+# published with 2025, and then all the check-ins are lost, which gives each three more corrections.
+run --as-of 2025-01-01 --publish 2024 > one
+sed 's/,2024-12-29,$/,2024-12-30,/' stays.csv > longer.csv
+mv longer.csv stays.csv
+run --as-of 2026-01-01 --published one --publish 2025 > two
+echo "person,program,date" > check-ins.csv
+
+show report --published two
+expect_row '2024 200,001 5,600,084 600,000 0'
+expect_row '2025 200,001 60,800,084 0 12,200,000'
+expect_row '2024 2025 0 +200,000 -200,000 0'
+expect_row '2025 (new) -200,000 -60,800,000 0 +60,800,000'
+expect_row '2025 (new) 6 -200,000 0 +200,000 0'
+
+show corrections --published two
+expect_lines corrections 1000001
+
+show spells --published two
+expect_lines spells 484001
+
+show outcomes --published two
+expect_lines outcomes 200004
 
 # Now all 200,000 have a corrected stay, and the other has one stay with 84,000 move-outs. The refusal
 # has to name every one of them, however long that makes it.
