@@ -58,6 +58,12 @@ pub type Ledger {
   }
   claim every i in 1..@milestone_months.size { @milestone_months[i - 1] < @milestone_months[i] }
 
+  // Each publication is of a different one of the years.
+  claim every publication in @publications { @periods.has(publication.figures.period) }
+  claim every j in 0..@publications.size {
+    every i in 0..j { @publications[i].year != @publications[j].year }
+  }
+
 // One period's line of the report.
 pub data Figures {
   period: Period,
@@ -101,6 +107,8 @@ pub fn Ledger.new(
   // It's judged by the definitions that were given.
   claim if succeeds {
     has_just(result.periods, definitions.years)
+      and result.publications.is_empty()
+      and identical(result.gaps, definitions.gaps)
       and result.cutoff.as_of == as_of.day_number()
       and result.cutoff.lost_after_days == definitions.lost_after_days
       and every months: Months {
@@ -185,6 +193,16 @@ pub fn Ledger.as_of(self) -> Date { Date.from_day_number(@cutoff.as_of) }
 // Has figures for every reporting year in order, and for any time outside them that has some. A
 // published year's are as they were published.
 pub fn Ledger.report(self) -> List<Figures> {
+  claim if @publications.is_empty() { result == @restated_report() }
+
+  // Whatever the records now say, each published year has its own row, and no other row changes.
+  claim every publication in @publications { result.has(publication.figures) }
+  claim result.size == @restated_report().size
+  claim every at, row in @restated_report() {
+    result[at].period == row.period
+      and (result[at] == row or is_published_in(@publications, row.period))
+  }
+
   @restated_report().map(row => @publication_of(row.period)?.figures else row)
 }
 

@@ -7,6 +7,8 @@ part of housed
 data Rules { milestone_months: List<Months>, gaps: GapRules, lost_after_days: Count }
 
 fn Ledger.rules(self) -> Rules {
+  claim result.gaps == @gaps
+
   reasons = @gaps.by_reason.entry_list().sorted_by(entry => entry.key[..])
   Rules {
     milestone_months: @milestone_months,

@@ -3,6 +3,10 @@ part of housed
 
 // Every year that has been published, earliest first. It's what a publication file holds.
 pub type Publications { years: List<Publication> } where years.size > 0
+  // allow(slow-guard): there's just one for each year.
+  claim every j in 0..@years.size {
+    every i in 0..j { @years[i].year != @years[j].year }
+  }
 
 // Save it through output.stet and input.stet, which add a checksum and verify it.
 pub Publications is Json { is_saved = true }
@@ -39,6 +43,25 @@ pub CannotPublish is Shown {
 
 // Returns the earlier publications and this one. Years are published one at a time, in order.
 pub fn Ledger.publish(self, year: Str) -> Publications fails CannotPublish {
+  claim succeeds == @is_next_to_publish(year)
+
+  // Nothing that was published before changes.
+  claim if succeeds {
+    result.years.size == @publications.size + 1
+      and identical(result.years[..@publications.size], @publications)
+  }
+
+  // The year is published as this run reports it.
+  claim if succeeds and result.years.last() is some(latest) {
+    latest.year == year
+      and latest.as_of.day_number() == @cutoff.as_of
+      and @periods.has(latest.figures.period)
+      and @is_right(latest.figures)
+      and latest.rules.milestone_months == @milestone_months
+      and latest.rules.lost_after_days == @cutoff.lost_after_days
+      and latest.rules.gaps == @gaps
+  }
+
   period = @period_to_publish(year)
   publication = Publication {
     year,
@@ -53,6 +76,11 @@ pub fn Ledger.publish(self, year: Str) -> Publications fails CannotPublish {
 }
 
 fn Ledger.period_to_publish(self, year: Str) -> Period fails CannotPublish {
+  claim succeeds == @is_next_to_publish(year)
+  claim if succeeds {
+    @periods.has(result) and result.year == year and not @is_published(year)
+  }
+
   if @is_published(year) { fail :already_published(year) }
 
   at = @periods.find_where(period => period.year == year) else fail :no_such_year(year)
@@ -68,6 +96,11 @@ fn Ledger.period_to_publish(self, year: Str) -> Period fails CannotPublish {
 // Returns a ledger that reports the published years as they were published. Its cut-off can't be
 // before the latest publication's, and its definitions have to judge those years in the same way.
 pub fn Ledger.with_published(take self, take published: Publications) -> Ledger fails Mismatch {
+  claim succeeds == (old self).follows_on_from(old published.years)
+  claim if succeeds {
+    identical(result, Ledger { ..old self, publications: old published.years })
+  }
+
   latest = published.years[published.years.size - 1]
   if @as_of() < latest.as_of { fail :earlier_cutoff(latest.as_of) }
   @refuse_changed_years(published.years)
