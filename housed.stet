@@ -5,7 +5,7 @@ part src/corrections
 part src/figures
 part src/lemmas/totals
 part src/mismatches, src/net_changes
-part src/publishing
+part src/published_figures, src/publishing
 part src/standings
 part src/trail
 

@@ -45,6 +45,12 @@ pub data Correction {
 // Every correction, in order of `reported_in` with the new ones last, and then of year, person and
 // figure.
 pub fn Ledger.corrections(self) -> List<Correction> {
+  // Those that have been published never change.
+  claim result == @published_corrections() + @new_corrections()
+
+  // Once they've all been made, each person's figures are what they'd be with no publication file.
+  claim every publication in @publications { @is_up_to_date(publication, result) }
+
   @published_corrections() + @new_corrections()
 }
 
@@ -53,36 +59,89 @@ fn Ledger.published_corrections(self) -> List<Correction> {
 }
 
 fn Ledger.new_corrections(self) -> List<Correction> {
-  @publications.flat_map(publication => @new_corrections_to(publication))
-}
+  // None is made up, missed or reported twice.
+  claim every correction in result {
+    any publication in @publications { @is_due(correction, publication, @published_corrections()) }
+  }
 
-fn Ledger.new_corrections_to(self, publication: Publication) -> List<Correction> {
-  year = publication.year
-  corrected = latest_values(@published_corrections(), year)
-  restated = @standings(publication.figures.period)
+  claim every publication in @publications {
+    @misses_none(result, publication, @published_corrections())
+  }
 
-  // Someone may be in just one of the three.
-  var everyone = publication.people.keys() + corrected.keys().map(key => key.0) + restated.keys()
-  everyone.sort()
-  everyone.dedup()
+  claim has_no_repeats(result)
 
-  figures = @all_figures()
+  earlier = @published_corrections()
   var found = List<Correction>()
-  for person in everyone {
-    for figure in figures {
-      was = corrected.get((person, figure)) else value_in(publication.people, person, figure)
-      now = value_in(restated, person, figure)
-      if was != now {
-        found.push(Correction { person, year, reported_in: none, figure, was, now })
-      }
+  for at, publication in @publications {
+    invariant every correction in found {
+      any done in @publications[..at] { @is_due(correction, done, earlier) }
     }
+
+    invariant every done in @publications[..at] { @misses_none(found, done, earlier) }
+    invariant has_no_repeats(found)
+
+    found.append(@new_corrections_to(publication, earlier))
   }
 
   found
 }
 
+fn Ledger.new_corrections_to(
+  self,
+  publication: Publication,
+  earlier: [Correction],
+) -> List<Correction> {
+  claim every correction in result { @is_due(correction, publication, earlier) }
+  claim @misses_none(result, publication, earlier), has_no_repeats(result)
+
+  year = publication.year
+  corrected = latest_values(earlier, year)
+  restated = @standings(publication.figures.period)
+
+  // Someone may be in just one of the three.
+  everyone =
+    in_order(publication.people.keys() + corrected.keys().map(key => key.0) + restated.keys())
+  figures = @all_figures()
+  var found = List<Correction>()
+  for at, person in everyone {
+    invariant every correction in found {
+      @is_due(correction, publication, earlier) and everyone[..at].has(correction.person)
+    }
+
+    invariant every done in everyone[..at] { @misses_none_of(done, found, publication, earlier) }
+    invariant has_no_repeats(found)
+
+    found.append(figures.filter_map(figure => {
+      was = corrected.get((person, figure)) else value_in(publication.people, person, figure)
+      now = value_in(restated, person, figure)
+      if was == now { return none }
+      Correction { person, year, reported_in: none, figure, was, now }
+    }))
+  }
+
+  found
+}
+
+fn in_order(take people: List<Text>) -> List<Text> {
+  claim every person: Text { result.has(person) == (old people).has(person) }
+  claim every j in 0..result.size {
+    every i in 0..j { result[i] < result[j] }
+  }
+
+  people.sort()
+  people.dedup()
+  people
+}
+
 // What each of the year's corrected figures was last corrected to, by person and figure.
 fn latest_values(corrections: [Correction], year: Str) -> Map<(Text, Figure), Value> {
+  claim every person: Text {
+    every figure: Figure {
+      result.get((person, figure))
+        == corrections.last_where(correction => is_about(correction, year, person, figure))?.now
+    }
+  }
+
   var values = Map<(Text, Figure), Value>()
   for correction in corrections {
     if correction.year == year {
@@ -94,6 +153,11 @@ fn latest_values(corrections: [Correction], year: Str) -> Map<(Text, Figure), Va
 }
 
 fn Ledger.all_figures(self) -> List<Figure> {
+  claim every figure: Figure { result.has(figure) == @has_figure(figure) }
+  claim every j in 0..result.size {
+    every i in 0..j { result[i] != result[j] }
+  }
+
   [Figure.nights_housed, :nights_bridged, :nights_unconfirmed]
     + @milestone_months.map(months => Figure.milestone(months))
 }

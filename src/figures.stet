@@ -47,37 +47,3 @@ spec fn reached_in(row: Figures, at: Int) -> Int { row.milestones.get(at)?.reach
 spec fn people_reaching(people: [History], months: Months) -> Int {
   people.count(person => any spell in person.spells { reaches(spell, months) })
 }
-
-spec fn is_published_in(publications: [Publication], period: Period) -> Bool {
-  any publication in publications { publication.figures.period == period }
-}
-
-// It's the earliest year that hasn't been published, and it's over.
-spec fn Ledger.is_next_to_publish(self, year: Str) -> Bool {
-  any period in @periods {
-    period.year == year and period.last < @cutoff.as_of and every other in @periods {
-      if other.year is some(name) and other.first <= period.first {
-        (any publication in @publications { publication.year == name }) == (other != period)
-      }
-    }
-  }
-}
-
-// The published years are still the earliest, and the latest publication's cut-off and rules hold.
-spec fn Ledger.follows_on_from(self, publications: [Publication]) -> Bool {
-  latest = publications.last() else return true
-  latest.as_of.day_number() <= @cutoff.as_of
-    and latest.rules.milestone_months == @milestone_months
-    and latest.rules.lost_after_days == @cutoff.lost_after_days
-    and latest.rules.gaps.max_nights == @gaps.max_nights
-    and (every reason, limit in latest.rules.gaps.by_reason {
-      @gaps.by_reason.get(reason) == limit
-    })
-    and every publication in publications {
-      @periods.has(publication.figures.period) and every period in @periods {
-        if period.year is not none and period.first < publication.figures.period.first {
-          is_published_in(publications, period)
-        }
-      }
-    }
-}

@@ -62,6 +62,13 @@ pub fn Ledger.publish(self, year: Str) -> Publications fails CannotPublish {
       and latest.rules.gaps == @gaps
   }
 
+  // It needs no correction yet, and it reports every correction that was new.
+  claim if succeeds and result.years.last() is some(latest) {
+    @is_up_to_date(latest, [])
+      and latest.corrections
+        == @new_corrections().map(new => Correction { ..new, reported_in: year })
+  }
+
   period = @period_to_publish(year)
   publication = Publication {
     year,

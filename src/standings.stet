@@ -17,8 +17,28 @@ type FindingCells = (Months, Outcome, Date, Date?, Date)
 
 // Everyone who has anything in the period by today's records, in order of person.
 fn Ledger.standings(self, period: Period) -> Map<Text, Standing> {
+  claim every person: Text {
+    every figure: Figure {
+      if @has_figure(figure) {
+        @is_restated(value_in(result, person, figure), period, person, figure)
+      }
+    }
+  }
+
   var standings = Map<Text, Standing>()
-  for person in @people {
+  for at, person in @people {
+    invariant every listed, _ in standings {
+      any done in @people[..at] { done.person == listed }
+    }
+
+    invariant every done in @people[..at] {
+      every figure: Figure {
+        if @has_figure(figure) {
+          is_share_of(value_in(standings, done.person, figure), done, period, figure, @cutoff)
+        }
+      }
+    }
+
     standing = @standing(person, period)
     if not standing.is_empty() { standings[person.person] = standing }
   }
@@ -27,6 +47,12 @@ fn Ledger.standings(self, period: Period) -> Map<Text, Standing> {
 }
 
 fn Ledger.standing(self, person: History, period: Period) -> Standing {
+  claim every figure: Figure {
+    if @has_figure(figure) {
+      is_share_of(result.value(figure), person, period, figure, @cutoff)
+    }
+  }
+
   Standing {
     nights_housed: person.nights_housed(period),
     nights_bridged: person.nights_bridged(period),
@@ -44,15 +70,19 @@ fn Standing.is_empty(self) -> Bool {
     and @outcomes.is_empty()
 }
 
+fn Standing.value(self, figure: Figure) -> Value {
+  match figure {
+    :nights_housed => :nights(@nights_housed)
+    :nights_bridged => :nights(@nights_bridged)
+    :nights_unconfirmed => :nights(@nights_unconfirmed)
+    :milestone(months) => :outcome(@finding(months)?.1)
+  }
+}
+
 // Someone who isn't listed has no nights and no outcomes.
 fn value_in(standings: Map<Text, Standing>, person: Str, figure: Figure) -> Value {
-  standing = standings.get(person)
-  match figure {
-    :nights_housed => :nights(standing?.nights_housed else 0)
-    :nights_bridged => :nights(standing?.nights_bridged else 0)
-    :nights_unconfirmed => :nights(standing?.nights_unconfirmed else 0)
-    :milestone(months) => :outcome(standing?.finding(months)?.1)
-  }
+  if standings.get(person) is some(standing) { return standing.value(figure) }
+  if figure is :milestone(_) { :outcome(none) } else { :nights(0) }
 }
 
 fn SpellPart.cells(self) -> SpellCells {
