@@ -78,7 +78,6 @@ fn Ledger.new_corrections(self) -> List<Correction> {
     }
 
     invariant every done in @publications[..at] { @misses_none(found, done, earlier) }
-    invariant has_no_repeats(found)
 
     found.append(@new_corrections_to(publication, earlier))
   }

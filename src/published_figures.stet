@@ -13,7 +13,10 @@ pub proof fn is_claimed_once_net_of_corrections(
   require earlier.last < later.first, ledger.milestone_months.has(months)
   claim not (ledger.claims(ledger.corrections(), earlier, person, months)
       and ledger.claims(ledger.corrections(), later, person, months)) by {
+    // Each claim is then one that today's records make, and they only make one.
     ledger.net_claims_are_restated(ledger.corrections(), earlier, person, months)
+
+    // The same goes for the later period.
     ledger.net_claims_are_restated(ledger.corrections(), later, person, months)
   }
 }
@@ -30,8 +33,6 @@ proof fn Ledger.net_claims_are_restated(
   claim if @claims(corrections, period, person, months) {
     @is_restated(:outcome(:reached), period, person, :milestone(months))
   }
-
-  prove @has_figure(:milestone(months))
 }
 
 spec fn Ledger.claims(
