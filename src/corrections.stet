@@ -98,8 +98,9 @@ fn Ledger.new_corrections_to(
   restated = @standings(publication.figures.period)
 
   // Someone may be in just one of the three.
-  everyone =
-    in_order(publication.people.keys() + corrected.keys().map(key => key.0) + restated.keys())
+  everyone = sorted_without_repeats(
+    publication.people.keys() + corrected.keys().map(key => key.0) + restated.keys()
+  )
   figures = @all_figures()
   var found = List<Correction>()
   for at, person in everyone {
@@ -121,7 +122,7 @@ fn Ledger.new_corrections_to(
   found
 }
 
-fn in_order(take people: List<Text>) -> List<Text> {
+fn sorted_without_repeats(take people: List<Text>) -> List<Text> {
   claim every person: Text { result.has(person) == (old people).has(person) }
   claim every j in 0..result.size {
     every i in 0..j { result[i] < result[j] }
