@@ -3,6 +3,7 @@
 Counts nights housed and tenancies sustained for a housing charity's annual report. It joins each
 person's stays into spells, bridges short gaps and cuts the spells at year boundaries. For each
 milestone, it says how many people reached it, fell short, lost contact or are too recent to judge.
+Once a year is published, it stays as it was, and later changes to it are reported as corrections.
 It's a Stet library, with a small command that drives it.
 
 ## Running it
@@ -32,6 +33,59 @@ is confirmed on a later day, so choose a date after the year's last day.
 For an auditor, `--show spells` and `--show outcomes` print the rows behind the figures as CSV, and
 `--show unmatched` lists the check-ins that fell in no stay. The exit code is 1 for wrong input, 2 for a
 wrong option or a file that can't be read, and 3 if the output was lost.
+
+## Publishing a year
+An audited report can't be reprinted, but evidence comes late and records get corrected. So at each year's
+end, save a *publication file*, and give the latest one to every later run. With the example's files:
+
+    records="example/definitions.json example/stays.csv example/check-ins.csv"
+
+**At the first year's end,** publish 2024/25, and print its report.
+
+    tmp/housed $records --as-of 2025-04-30 --publish 2024/25 > tmp/2024-25.published
+    tmp/housed $records --as-of 2025-04-30 --published tmp/2024-25.published
+
+From then on, that year's rows are as published, in the report and in the spells and outcomes listings.
+
+**At the second year's end,** see what has changed since.
+
+    tmp/housed $records --as-of 2026-04-01 --published tmp/2024-25.published --show corrections
+
+A late check-in has shown that a17 was housed all along:
+
+    person,year,reported_in,figure,was,now
+    a17,2024/25,(new),nights_housed,214,335
+    a17,2024/25,(new),nights_unconfirmed,121,0
+    a17,2024/25,(new),12_months,lost_contact,
+
+A *correction* is a change in one person's nights or outcome in a published year, measured from what was
+last published. An empty cell is no outcome. It's `(new)` until a year is published, and is reported in
+that year ever after. So publish 2025/26 to a new file, and print its report from that.
+
+    tmp/housed $records --as-of 2026-04-01 --published tmp/2024-25.published --publish 2025/26 > tmp/2025-26.published
+    tmp/housed $records --as-of 2026-04-01 --published tmp/2025-26.published
+
+The report says when each year was published, and gives the net changes after the milestones. Add them to
+a year's own row to get what today's records say.
+
+    Corrections
+
+    Year     Reported in  People housed  Nights housed  Nights bridged  Nights unconfirmed
+    2024/25  2025/26                  0           +121               0                -121
+
+    Year     Reported in  Months  Reached  Fell short  Lost contact  Too recent
+    2024/25  2025/26          12        0           0            -1           0
+
+- **Use a new file each year, and keep the old ones.** Each holds all the earlier publications. Don't send
+  the output to the file that `--published` names, since the shell empties it before it's read. A file
+  that's empty, cut short or altered is refused, though its checksum wouldn't stop a forger. It lists each
+  person's id and dates, so keep it as safely as the records.
+- **Years are published in order,** each with a cut-off after its last day. No later run can have an
+  earlier cut-off than the latest publication's.
+- **Changing the definitions means starting again without a publication file,** and publishing each year
+  afresh. A run is refused if it changes a published year's name or dates, the milestones,
+  `lost_after_days` or a gap limit, or has a new year before a published one. You can add reasons, and add
+  or change later years.
 
 ## What it takes
 [example/](example) has one of each file. Dates are written as 2025-03-31.
@@ -69,9 +123,12 @@ Each year counts a person once for each milestone, by their latest spell that it
 reached a milestone, they aren't judged against it again. [NOTES.md](NOTES.md) has the finer rules.
 
 ## What the records can't settle
-- **A published year can change.** Each run restates every year, so newer records can change one that was
-  already published, and a correction can move a milestone from it into a later year. Keep each published
-  report's files and cut-off, and compare its `--show outcomes` with the new one's before you publish again.
+- **Without a publication file, each run restates every year.** Newer records can then change a year that
+  was already reported, or move a milestone into another year, with no warning. Nor can a run tell that its
+  file isn't the latest, so always give `--published` the newest one.
+- **An old copy of a corrected row still counts, unless the two clash.** One with another move-in is a
+  second stay, and one that was corrected to a cancelled booking keeps its nights. So the figures can be
+  too high, and the correction can be missed. When you correct a row, remove the old one.
 - **A check-in says that the person is still in that stay.** So it confirms the nights before it, however
   long the silence. Don't enter a follow-up after they've left as a check-in.
 - **A later stay in the same program stops an open stay's check-ins.** Once the later stay has ended, they
@@ -88,6 +145,8 @@ no clock. `charity/housed/input` and `charity/housed/output` read and write the 
 ```stet
 import time { Date }
 import charity/housed { Definitions, GapRules, Ledger, Stay, Year }
+import charity/housed/input
+import charity/housed/output
 
 fn date(text: Str) -> Date { Date.parse(text) else panic("that's a date") }
 
@@ -104,14 +163,29 @@ fn main() {
     // 212 nights, 1 reached
     Console.print("{figures.nights_housed} nights, {figures.milestones[0].reached} reached")
   }
+
+  // Save this text, and read it back in later runs.
+  file = output.publications(ledger.publish("2025"))
+
+  corrected = Stay { ..stay, move_in: date("2025-01-11") }
+  later = Ledger(definitions, [corrected], check_ins: [], as_of: date("2026-06-01"))
+    .with_published(input.publications(file))
+  for correction in later.corrections() {
+    // nights_housed was 212, and is now 202
+    Console.print("{correction.figure} was {correction.was}, and is now {correction.now}")
+  }
 }
 ```
 
 A Ledger also has `spell_parts()`, `findings()` and `unmatched_check_ins()`. If rows clash, `Ledger(…)`
 fails with `ClashingStays`, whose `clashes` each have a `person`, `program`, `move_in` and `move_outs`.
+After `with_published`, `published_years()` has each one's cut-off, and `net_changes()` adds up the
+corrections. `publish` fails with `CannotPublish`, `with_published` with `Mismatch`, and
+`input.publications` with `DamagedFile`, or with a `json.Error` if the file is whole but in another format.
 
 ## What's proved, and what's tested
-Proved, from the records that `Ledger.new` is given to the figures that `report()` returns:
+Proved, from the records that `Ledger.new` is given to the figures that `report()` returns when there's
+no publication file:
 - **People.** Everyone with a record is in the ledger once, with all of their own records and nobody
   else's. It uses the definitions and the cut-off that it was given, and refuses only bad years, a
   reason that has no gap rule, or a clash.
@@ -136,10 +210,23 @@ Proved, from the records that `Ledger.new` is given to the figures that `report(
   table above and NOTES.md give their latest spell in it. A spell never falls short if it has an open
   stay or could still be bridged, and is never lost while it has recent contact.
 
-The proofs are about one report, and take the records and their ids as true. They don't show that a
+Proved about publishing, of the values that the library is given and returns:
+- **Publishing.** A year can be published just when it's the earliest that hasn't been, and the cut-off is
+  after its last day. Earlier publications are kept unchanged. The new one has this run's cut-off, rules
+  and new corrections, each person's nights and outcomes, and a row that's right in the ways above.
+- **Later runs.** Publications are accepted just when the cut-off and the definitions follow on from them,
+  as "Publishing a year" says. Whatever the records are, the report then has each published year's row as
+  it was saved, and its other rows as they'd be with no file. Published corrections are listed unchanged.
+- **Corrections.** Each new one is a real change, from what was last published to what the records now
+  say, and no two are for the same person, year and figure. Once they've all been made, each person's
+  nights and outcomes in each published year are those of a run with no publication file. So, net of
+  corrections, their nights housed count once, and no two years claim their milestone.
+
+The proofs are about one run, and take the records and their ids as true. They don't show that a
 call never panics, and a claim needn't stay in its year when newer records arrive. They judge the code by
-the definitions in src/evidence.stet, src/figures.stet and the other `spec fn`s. src/audit.stet checks
-the nights housed, the milestones reached and the unmatched check-ins against the bare records.
+the definitions in src/evidence.stet, src/figures.stet, src/published_figures.stet and the other `spec fn`s.
+src/audit.stet checks the nights housed, the milestones reached and the unmatched check-ins against the
+bare records.
 
 Only tested, by examples and against a model that walks the calendar a day at a time, with drawn
 records, years, gap limits, contact limits and milestones of up to 13 months:
@@ -151,11 +238,17 @@ records, years, gap limits, contact limits and milestones of up to 13 months:
 - That shuffling or repeating the records, or adding an older export of the stays, changes no figure,
   spell or finding.
 - That a later cut-off never takes back a night or a claim, or moves a claim to a later year.
+- That a published year's rows in `spell_parts()` and `findings()` are as published, and that its row's
+  bridged and unconfirmed nights are those of the run that published it.
+- The order of the corrections, and `net_changes()`, which adds them up for the report.
+- That a publication file reads back as it was written, and that the records' order doesn't change it.
 
 Checked at run time, whenever a record is read or made: an id or a year's name isn't blank, a move-out
 isn't before its move-in, a reason has a move-out, no limit is negative and a milestone is at least a
 month.
 
-Reading, printing and the exit codes are tested by examples, and a script adds the library to a new
-project and runs the example above. A report on 200,000 people, with 1.8 million records, took under
-two seconds and about 700 MB.
+Reading, printing, the refusals' messages and the exit codes are tested by examples. One publication file is
+cut at every byte, and has each of its bits changed. A script adds the library to a new project and runs
+the example above. A report on 200,000 people, with 1.8 million records, took under two seconds and about
+700 MB. Publishing a year for them, or reading two back with a million corrections, took under three
+seconds. At that size, each published year adds 30 to 60 MB to the file, and up to 1.5 seconds to a run.

@@ -12,4 +12,6 @@ stet add "$library" charity/housed
 sed -n '/^```stet$/,/^```$/{ /^```/!p; }' "$library/README.md" > src/main.stet
 
 printed=$(stet run src/main.stet)
-[ "$printed" = "212 nights, 1 reached" ] || { echo "the example printed: $printed"; exit 1; }
+expected="212 nights, 1 reached
+nights_housed was 212, and is now 202"
+[ "$printed" = "$expected" ] || { echo "the example printed: $printed"; exit 1; }
