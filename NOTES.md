@@ -1,7 +1,12 @@
 # Notes
 
 ## Open questions
-None.
+- **Which program gets a night that two programs' stays both confirm?** The ticket for `--show programs`
+  doesn't say, and none of its cases has one, but the example does: a17's flat begins nine nights before
+  the hostel stay ends. Crediting both would break rule 1, and the rows would add up to more than the
+  report. So for now it goes to the stay with the later move-in, as the likelier place for them to have
+  slept, and for move-ins on the same day, to the program whose name is first by its bytes. A funder may
+  then see fewer nights and people than their program's own records show. Is that the rule that they expect?
 
 ## Rules that must always hold
 1. A person's night counts once, however many programs housed them, and in only one year.
@@ -17,6 +22,9 @@ None.
 10. Each published figure plus all its corrections equals what the same run gives without a publication
     file, person by person. So no correction is missed, or reported twice.
 11. The same records give the same publication file, byte for byte, in whatever order they come.
+12. A program is credited only with nights that its own stays confirm.
+13. Each night housed is credited to just one program. So a year's programs add up to its nights housed
+    in a run without a publication file.
 
 A published year's rows met rules 1 to 6 on the day that they were published as of. In any later run,
 those rules hold net of corrections: a person's night counts once, and their milestone is claimed in just
@@ -62,6 +70,8 @@ one year.
   refuses the whole run.
 - In the CSV listings, `until` is the day after the last night, and a cell that a spreadsheet could run
   as a formula gets a `'` before it.
+- Programs share out each night by the stays that confirm that night. So an open stay takes no night from
+  another program after its last check-in, and a later check-in can move nights from one program to another.
 - Only nights and outcomes are corrected. If a spell's dates change and those don't, there's no correction,
   and the published year's listings keep the old dates.
 - A correction to "People housed" is someone whose nights housed in the year went from none to some, or back.
