@@ -97,6 +97,7 @@ pub spec fn is_all_of(
 // All that a stay settles about its stretch, without its check-ins.
 pub spec fn is_stretch_of(stretch: Stretch, stay: Stay, gaps: GapRules, as_of: Day) -> Bool {
   is_counted(stay, as_of)
+    and stretch.program.value == stay.program
     and stretch.from == stay.move_in.day_number()
     and stretch.until <= as_of
     and stretch.is_open == not is_closed(stay, as_of)

@@ -1,7 +1,7 @@
 // Short ways to write dates and records in tests.
 import time { Date }
 import ./calendar { Day, Year }
-import ./stays { CheckIn, GapRules, Stay }
+import ./stays { CheckIn, Count, GapRules, Stay, Stretch }
 
 pub fn date(text: Str) -> Date { Date.parse(text) else panic("that's a date") }
 
@@ -26,6 +26,15 @@ pub fn closed_stay(
 
 pub fn seen(on: Str, program: Str = "flats") -> CheckIn {
   CheckIn { person: "p1", program, date: date(on) }
+}
+
+pub fn closed_stretch(
+  from: Day,
+  until: Day,
+  max_gap: Count = 7,
+  program: Str = "flats",
+) -> Stretch {
+  Stretch { program: Frozen.of(Text(program)), from, until, max_gap, is_open: false }
 }
 
 pub fn usual_gaps() -> GapRules {

@@ -1,10 +1,8 @@
-import ./helpers { day }
+import ./helpers { closed_stretch, day }
 import ./nights
 import ./stays { Stretch }
 
-fn closed(from: Str, until: Str) -> Stretch {
-  Stretch { from: day(from), until: day(until), max_gap: 7, is_open: false }
-}
+fn closed(from: Str, until: Str) -> Stretch { closed_stretch(day(from), day(until)) }
 
 fn open(from: Str, until: Str) -> Stretch { Stretch { ..closed(from, until), is_open: true } }
 

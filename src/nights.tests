@@ -1,5 +1,7 @@
+import ./helpers { closed_stretch }
+
 fn count_in(first: Day, last: Day, ranges: [(Day, Day)]) -> Int {
-  stretches = ranges.map(((from, until)) => Stretch { from, until, max_gap: 7, is_open: false })
+  stretches = ranges.map(((from, until)) => closed_stretch(from, until))
   count(in_order(stretches), Period { year: "A", first, last })
 }
 

@@ -1,5 +1,7 @@
+import ./helpers { closed_stretch }
+
 fn closed(from: Day, until: Day, max_gap: Count = 7) -> Stretch {
-  Stretch { from, until, max_gap, is_open: false }
+  closed_stretch(from, until, max_gap)
 }
 
 fn spans(stretches: [Stretch]) -> List<(Day, Day)> {

@@ -56,6 +56,7 @@ fn GapRules.max_gap_after(self, stay: Stay) -> Count fails UnknownReason {
 // The part of a stay that the records confirm: the nights from `from` up to, but not including,
 // `until`, which is the day of its last evidence. It's open if no move-out is known.
 pub data Stretch {
+  program: Frozen<Text>,  // A history has several copies of a stretch, which share this.
   from: Day,
   until: Day,
   max_gap: Count,
@@ -179,11 +180,12 @@ pub fn has_begun(stay: Stay, as_of: Day) -> Bool {
 }
 
 fn without_check_ins(stay: Stay, gaps: GapRules, as_of: Day) -> Stretch {
+  program = Frozen<Text>.of(stay.program)
   from = stay.move_in.day_number()
   if left_on(stay, as_of) is some(until) {
-    Stretch { from, until, max_gap: gaps.max_gap_after(stay), is_open: false }
+    Stretch { program, from, until, max_gap: gaps.max_gap_after(stay), is_open: false }
   } else {
-    Stretch { from, until: from, max_gap: gaps.max_nights, is_open: true }
+    Stretch { program, from, until: from, max_gap: gaps.max_nights, is_open: true }
   }
 }
 

@@ -1,15 +1,13 @@
-import ./helpers { closed_stay, day, open_stay, seen, usual_gaps }
+import ./helpers { closed_stay, closed_stretch, day, open_stay, seen, usual_gaps }
 
 fn at_midyear(stays: [Stay], check_ins: [CheckIn] = []) -> Confirmed {
   confirm(stays, check_ins, usual_gaps(), day("2025-06-30"))
 }
 
-fn open(from: Str, until: Str) -> Stretch {
-  Stretch { from: day(from), until: day(until), max_gap: 7, is_open: true }
-}
+fn open(from: Str, until: Str) -> Stretch { Stretch { ..closed(from, until), is_open: true } }
 
 fn closed(from: Str, until: Str, max_gap: Count = 7) -> Stretch {
-  Stretch { from: day(from), until: day(until), max_gap, is_open: false }
+  closed_stretch(day(from), day(until), max_gap)
 }
 
 test "an open stay is confirmed up to its last check-in" {
@@ -23,6 +21,12 @@ test "a closed stay is confirmed up to its move-out, and its reason sets the gap
   stay = closed_stay("2025-01-01", "2025-06-30", reason: "hospital")
   expect at_midyear([stay], [seen("2025-02-01"), seen("2025-06-30")])
     == Confirmed { stretches: [closed("2025-01-01", "2025-06-30", 60)], unmatched: [] }
+}
+
+test "each stretch has its stay's program" {
+  stays = [open_stay("2025-01-01"), closed_stay("2025-01-01", "2025-02-01", "hostel")]
+  expect at_midyear(stays).stretches.map(stretch => (stretch.program.value, stretch.is_open))
+    == [("flats", true), ("hostel", false)]
 }
 
 test "a reason with no rule is refused" {
