@@ -122,6 +122,7 @@ test "records may run to both ends of the calendar" {
   ]
   ledger = Ledger(two_years(), all_stays, [], date("9999-12-31"))
   expect ledger.report().sum(figures => figures.nights_housed) == 3_652_424
+  expect ledger.program_figures().sum(figures => figures.nights_housed) == 3_652_424
   expect ledger.spell_parts().size == 5
   expect ledger.findings().map(row => (row.outcome, row.milestone_date))
     == [(:reached, date("0000-07-01")), (:too_recent, none)]

@@ -5,8 +5,8 @@ import time { Date }
 import ./helpers { date }
 import housed {
   CheckIn, Clash, ClashingStays, Correction, Definitions, Figure, Figures, Finding, GapRules,
-  Ledger, Months, NetChange, NetNights, Outcome, Period, PublishedYear, SpellPart, Stay, Tally,
-  Value, Year,
+  Ledger, Months, NetChange, NetNights, Outcome, Period, ProgramFigures, PublishedYear, SpellPart,
+  Stay, Tally, Value, Year,
 }
 import housed/input
 import housed/output
@@ -34,7 +34,15 @@ data World {
 
 // What's known of one stay. `last` is the day of its last evidence. An open one is in touch if its
 // program has a recent visit, since it began, that's unmatched.
-data Known { start: Int, last: Int, gap: Int, is_open: Bool, is_in_touch: Bool = false }
+data Known {
+  program: Text,
+  start: Int,
+  last: Int,
+  gap: Int,
+  is_open: Bool,
+  is_in_touch: Bool = false,
+}
+
 data Run { start: Int, last: Int, gap: Int, has_open: Bool, is_in_touch: Bool = false }
 data Person { name: Text, known: List<Known>, runs: List<Run> }
 
@@ -154,6 +162,7 @@ fn known_stays(world: World, person: Str) -> List<Known> {
   rows.map(row => {
     if row.end is some(end) and end <= world.as_of {
       return Known {
+        program: row.program,
         start: row.start,
         last: end,
         gap: row.reason.map(reason => world.reason_gaps[Int(reason)]) else world.usual_gap,
@@ -172,7 +181,14 @@ fn known_stays(world: World, person: Str) -> List<Known> {
 
     is_in_touch =
       recent_strays.any(stray => stray.program == row.program and stray.date >= to_date(row.start))
-    Known { start: row.start, last, gap: world.usual_gap, is_open: true, is_in_touch }
+    Known {
+      program: row.program,
+      start: row.start,
+      last,
+      gap: world.usual_gap,
+      is_open: true,
+      is_in_touch,
+    }
   })
 }
 
@@ -397,6 +413,34 @@ fn figures(world: World, everyone: [Person], span: Span) -> Figures? {
   }
 }
 
+// Of the stays that confirm the night, keeps those that began last, and takes the first name.
+fn Person.program_on(self, night: Int) -> Text? {
+  present = @known.filter(stay => stay.start <= night < stay.last)
+  latest = try present.map(stay => stay.start).max()
+  present.filter(stay => stay.start == latest).map(stay => stay.program).sorted()[0]
+}
+
+fn program_figures(everyone: [Person], span: Span) -> List<ProgramFigures> {
+  programs.filter_map(program => {
+    var housed_people = Set<Text>(), nights_housed = 0
+    for person in everyone {
+      for night in span.first..=span.last {
+        if person.program_on(night) != program { continue }
+        housed_people.add(person.name)
+        nights_housed += 1
+      }
+    }
+
+    if nights_housed == 0 { return none }
+    ProgramFigures {
+      period: span.period,
+      program,
+      people_housed: housed_people.size,
+      nights_housed,
+    }
+  })
+}
+
 fn to_date(day: Int) -> Date {
   date("2024-01-01").plus_days(day) else panic("that's near 2024")
 }
@@ -446,6 +490,7 @@ fn compare_with_model(world: World) {
   expect ledger.as_of() == to_date(world.as_of)
   expect ledger.report() == all_spans.filter_map(span => figures(world, everyone, span))
   expect ledger.unmatched_check_ins() == unmatched(world)
+  expect ledger.program_figures() == all_spans.flat_map(span => program_figures(everyone, span))
   expect ledger.spell_parts() == everyone.flat_map(person => {
     person.runs.flat_map(run => all_spans.filter_map(span => spell_part(person, run, span)))
   })
@@ -499,6 +544,7 @@ fn expect_same_figures(ledger: Ledger, other: Ledger) {
   expect other.report() == ledger.report()
   expect other.spell_parts() == ledger.spell_parts()
   expect other.findings() == ledger.findings()
+  expect other.program_figures() == ledger.program_figures()
 }
 
 test "shuffling or repeating the records changes no figure, spell or finding" (seed: u64) {
@@ -551,6 +597,31 @@ test "the audit trail adds up to the report, and claims nothing twice or early" 
   for row in claims {
     expect claims.count(other => other.person == row.person and other.months == row.months) == 1
     expect row.milestone_date is some(due) and due <= row.last_evidence <= to_date(world.as_of)
+  }
+}
+
+test "the programs add up to the report, and none has more than its own records give it" (
+  seed: u64,
+) {
+  var rng = random.new(seed)
+  for _ in 0..20 {
+    world = draw_accepted_world(edit rng)
+    ledger = ledger_of(world)
+    rows = ledger.program_figures()
+    for figures in ledger.report() {
+      expect rows.filter(row => row.period == figures.period).sum(row => row.nights_housed)
+        == figures.nights_housed
+    }
+
+    for row in rows {
+      alone =
+        ledger_of(World { ..world, rows: world.rows.filter(own => own.program == row.program) })
+      expect alone.report().any(figures => {
+        figures.period == row.period
+          and figures.nights_housed >= row.nights_housed
+          and figures.people_housed >= row.people_housed
+      })
+    }
   }
 }
 
@@ -732,6 +803,8 @@ fn compare_rows(ledger: Ledger, editions: [Edition], years: [Span]) {
   expect ledger.findings() == found
   expect ledger.spell_parts() == parts.flat_map(own => own)
   expect ledger.unmatched_check_ins() == unmatched(now.world)
+  expect ledger.program_figures()
+    == spans(now.world).flat_map(span => program_figures(now.everyone, span))
   expect ledger.published_years() == List.filled_by(editions.size - 1, at => PublishedYear {
     name: years[at].name(),
     as_of: to_date(editions[at].world.as_of),
