@@ -108,6 +108,16 @@ pub fn corrections(ledger: Ledger) -> Text {
   text
 }
 
+// The nights housed, split between the programs, as CSV.
+pub fn programs(ledger: Ledger) -> Text {
+  var sheet = new_sheet(["year", "program", "people_housed", "nights_housed"])
+  for row in ledger.program_figures() {
+    sheet.write_row([title(row.period), row.program, "{row.people_housed}", "{row.nights_housed}"])
+  }
+
+  sheet.take_text()
+}
+
 // A publication file: a line of JSON, and then a line with its checksum.
 pub fn publications(published: Publications) -> Text { checksum.added_to(json.encode(published)) }
 

@@ -115,3 +115,9 @@ test "a line break in a published year's name starts no line" {
   expect published_lines([PublishedYear { name: "a\nb", as_of: date("2026-01-01") }])
     == "a\u{fffd}b was published as of 2026-01-01\n"
 }
+
+test "a program's name can't run as a formula, and its nights have no commas" {
+  stays = for_people(3, "housed", closed_stay("2025-01-01", "2026-01-01"))
+    + [closed_stay("2025-01-01", "2025-01-03", "=1+1")]
+  expect programs(ledger_of(stays)).lines()[1..] == [`"2025","'=1+1","1","2"`, "2025,flats,3,1095"]
+}

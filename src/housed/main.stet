@@ -18,7 +18,7 @@ data Options {
   published: cli.File?,   // the latest publication file
 } where show is none or publish is none, "--publish can't be used with --show"
 
-type Listing = report | spells | outcomes | unmatched | corrections
+type Listing = report | spells | outcomes | unmatched | corrections | programs
 
 Options is cli.Cli {
   definitions as "DEFINITIONS"
@@ -74,6 +74,7 @@ fn answer(ledger: Ledger, options: Options) -> Text fails housed.CannotPublish {
     :outcomes => output.outcomes(ledger)
     :unmatched => output.unmatched(ledger)
     :corrections => output.corrections(ledger)
+    :programs => output.programs(ledger)
   }
 }
 

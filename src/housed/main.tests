@@ -511,3 +511,91 @@ test "records with a clash can't be published, or be reported beside a publicati
     expect run.exit_code == 1 and run.stdout == "" and run.stderr.contains("more than one move-out")
   })
 }
+
+fn programs_as_of(as_of: Str, options: Str = "") -> List<Text> {
+  lines = printed(as_of, "--show programs {options}").lines().map(line => Text(line))
+  expect lines[0] == "year,program,people_housed,nights_housed"
+  lines[1..]
+}
+
+test "someone who moves is in both programs' rows, which can't be published" with scenarios {
+  with_example(() => {
+    write_stays([
+      "a,hostel,2024-05-01,2024-06-10,moved",
+      "a,flats,2024-06-10,2025-06-01,",
+      "b,hostel,2025-03-30,2025-04-02,",
+    ])
+    expect programs_as_of("2026-04-01")
+      == ["2024/25,flats,1,295", "2024/25,hostel,2,42", "2025/26,flats,1,61", "2025/26,hostel,1,1"]
+
+    run = run_as_of("2026-04-01", "--show programs --publish 2024/25")
+    expect run.exit_code == 2 and run.stdout == ""
+  })
+}
+
+test "bridged nights belong to no program" with scenarios {
+  with_example(() => {
+    write_stays([
+      "a,hostel,2024-09-01,2024-11-15,hospital",
+      "a,rooms,2024-12-01,2025-01-05,",
+      "a,hostel,2025-02-01,2025-02-11,",
+    ])
+    expect programs_as_of("2026-04-01") == ["2024/25,hostel,1,85", "2024/25,rooms,1,35"]
+  })
+}
+
+test "a program with no confirmed night has no row" with scenarios {
+  with_example(() => {
+    write_stays([
+      "a,flats,2025-06-01,,", "b,hostel,2025-06-01,,", "c,respite,2025-07-01,2025-07-01,",
+    ])
+    write_file("check-ins.csv", "person,program,date\na,flats,2025-08-01\na,rooms,2025-09-01\n")
+    expect programs_as_of("2026-04-01") == ["2025/26,flats,1,61"]
+    expect programs_as_of("2025-07-31").is_empty()
+  })
+}
+
+test "programs are in order of date and then of bytes, even outside the years" with scenarios {
+  with_example(() => {
+    write_stays(["a,rooms,2024-03-30,2024-04-03,", "b,Shelter,2024-04-01,2024-04-02,"])
+    expect programs_as_of("2026-04-01")
+      == [`"(up to 2024-03-31)","rooms","1","2"`, "2024/25,Shelter,1,1", "2024/25,rooms,1,2"]
+  })
+}
+
+test "a published year's programs include its corrections" with scenarios {
+  with_example(() => {
+    publish_one_stay()
+    write_stays(["a,flats,2024-11-01,2025-06-01,"])
+    expect programs_as_of("2025-06-30", "--published ONE")
+      == ["2024/25,flats,1,151", "2025/26,flats,1,61"]
+
+    report = report_as_of("2025-06-30", "ONE")
+    expect report.has("2024/25 1 212 0 0") and report.has("2024/25 (new) 0 -61 0 0")
+    expect run_as_of("2025-06-29", "--show programs --published ONE")
+      == refusal("ONE: the cut-off is before 2025-06-30, which is the latest publication's")
+  })
+}
+
+// a17's nine nights in both the hostel and the flat go to the flat.
+test "the example's programs add up to its 527 and 685 nights" with scenarios {
+  with_example(() => {
+    expect programs_as_of("2026-04-01") == [
+      "2024/25,flats,2,373",
+      "2024/25,hostel,2,106",
+      "2024/25,rooms,1,48",
+      "2025/26,flats,3,624",
+      "2025/26,rooms,1,61",
+    ]
+  })
+}
+
+test "a program takes a night from another only once a check-in confirms it" with scenarios {
+  with_example(() => {
+    write_stays(["a,hostel,2025-06-01,2025-07-01,", "a,flats,2025-06-11,,"])
+    expect programs_as_of("2026-04-01") == ["2025/26,hostel,1,30"]
+
+    write_file("check-ins.csv", "person,program,date\na,flats,2025-06-16\n")
+    expect programs_as_of("2026-04-01") == ["2025/26,flats,1,5", "2025/26,hostel,1,25"]
+  })
+}
