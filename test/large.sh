@@ -55,6 +55,10 @@ expect_lines() {
   [ "$(wc -l < "$1")" -eq "$2" ] || { echo "expected $2 lines of $1, not $(wc -l < "$1")"; exit 1; }
 }
 
+expect_text() {
+  diff - "$1" || { echo "expected other lines in $1"; exit 1; }
+}
+
 show report
 expect_row '2024 200,001 5,600,084 600,000 0'
 expect_row '2025 200,001 60,800,084 0 12,200,000'
@@ -69,6 +73,17 @@ expect_lines outcomes 200004
 
 show unmatched
 expect_lines unmatched 1
+
+show programs
+expect_text programs <<'CSV'
+year,program,people_housed,nights_housed
+"(up to 2023-12-31)","shelter","1","83832"
+2024,hostel,200000,1800000
+2024,rooms,200000,3800000
+2024,shelter,1,84
+2025,flats,200000,60800000
+2025,shelter,1,84
+CSV
 
 # 2024 is published, and then each of the 200,000 turns out to have stayed a night longer. That's
 # published with 2025, and then all the check-ins are lost, which gives each three more corrections.
@@ -93,6 +108,17 @@ expect_lines spells 484001
 
 show outcomes --published two
 expect_lines outcomes 200004
+
+# One person is in 84,000 programs at once. Each stay ends on the same day, so it has the nights
+# up to the next move-in.
+awk -F, 'NR == 1 { print } $2 == "shelter" { print "often,from " $3 "," $3 ",2026-01-01," }' stays.csv > nested.csv
+"$PROGRAM" definitions.json nested.csv check-ins.csv --as-of 2026-01-01 --show programs > programs
+expect_lines programs 84001
+tail -n 2 programs > last
+expect_text last <<'CSV'
+2025,from 2025-12-11,1,2
+2025,from 2025-12-13,1,19
+CSV
 
 # Now all 200,000 have a corrected stay, and the other has one stay with 84,000 move-outs. The refusal
 # has to name every one of them, however long that makes it.
