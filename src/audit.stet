@@ -26,6 +26,31 @@ pub proof fn nights_match_the_records(
   }
 }
 
+// No program is credited with a night that its own records don't confirm, or that another one has.
+pub proof fn credits_match_the_records(
+  history: History,
+  stays: [Stay],
+  check_ins: [CheckIn],
+  gaps: GapRules,
+  as_of: Day,
+  program: Text,
+  night: Day,
+) {
+  require history.rests_on(stays, check_ins, gaps, as_of)
+  require is_credited(history.stretches, program, night)
+  claim any stay in stays {
+    stay.program == program
+      and includes(stay, night)
+      and (is_between(stay.move_out, night + 1, as_of) or any check_in in check_ins {
+        check_in.program == program and is_between(check_in.date, night + 1, as_of)
+      })
+  }
+
+  claim every other: Text {
+    other == program or not is_credited(history.stretches, other, night)
+  }
+}
+
 // Once a row says that someone has left, only a different stay can house them on a later night.
 pub proof fn no_night_follows_a_move_out(
   history: History,

@@ -3,6 +3,7 @@ part audit
 
 import time { Date }
 import ./calendar { Day, Period }
+import ./credits { is_credited }
 import ./evidence {
   are_confirmed, current_stays, has_clash, has_unknown_reason, is_closed, is_counted, is_same_stay,
   is_unmatched,
