@@ -14,7 +14,7 @@ import json { Json }
 import time { Date }
 import ./src/calendar { Day, are_valid, earliest_day, has_just, is_calendar, latest_day, start_of }
 import ./src/clashes
-import ./src/credits
+import ./src/credits { credited_between }
 import ./src/evidence { check_ins_of, has_clash, has_unknown_reason, stays_of }
 import ./src/history { History }
 import ./src/milestones { Cutoff, reaches, reported_in }

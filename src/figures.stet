@@ -47,3 +47,31 @@ spec fn reached_in(row: Figures, at: Int) -> Int { row.milestones.get(at)?.reach
 spec fn people_reaching(people: [History], months: Months) -> Int {
   people.count(person => any spell in person.spells { reaches(spell, months) })
 }
+
+// The row has a night, and has just the nights and the people that its program is credited with.
+spec fn is_program_row_of(row: ProgramFigures, people: [History]) -> Bool {
+  row.nights_housed > 0
+    and row.nights_housed == program_nights(people, row.program, row.period)
+    and row.people_housed == program_people(people, row.program, row.period)
+}
+
+spec fn has_every_program(rows: [ProgramFigures], people: [History], period: Period) -> Bool {
+  every program: Text {
+    program_nights(people, program, period) == 0
+      or any row in rows { row.period == period and row.program == program }
+  }
+}
+
+spec fn comes_before(a: ProgramFigures, b: ProgramFigures) -> Bool {
+  a.period.last < b.period.first or (a.period == b.period and a.program < b.program)
+}
+
+spec fn program_nights(people: [History], program: Str, period: Period) -> Int {
+  people.sum(person => credited_between(person.stretches, program, period.first, period.last + 1))
+}
+
+spec fn program_people(people: [History], program: Str, period: Period) -> Int {
+  people.count(
+    person => credited_between(person.stretches, program, period.first, period.last + 1) > 0
+  )
+}
