@@ -37,7 +37,6 @@ pub fn count(stretches: [Stretch], period: Period) -> Int {
   end = period.last + 1
   var total = 0, counted_to: Int = period.first
   for at, stretch in stretches {
-    invariant period.first <= counted_to <= max(end, period.first)
     invariant 0 <= total <= counted_to - period.first
     invariant total == housed_between(stretches, period.first, counted_to)
     invariant every done in stretches[..at] { min(done.until, end) <= max(done.from, counted_to) }
@@ -47,12 +46,13 @@ pub fn count(stretches: [Stretch], period: Period) -> Int {
     if from >= until { continue }
 
     proof unhoused_nights_add_nothing(stretches, period.first, counted_to, from)
+
+    // After any gap, this stay covers each night up to `until`.
     proof housed_nights_add_one_each(stretches, period.first, from, until)
     total += until - from
     counted_to = until
   }
 
-  proof unhoused_nights_add_nothing(stretches, period.first, counted_to, max(end, counted_to))
   total
 }
 

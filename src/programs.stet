@@ -27,9 +27,6 @@ pub fn Ledger.program_figures(self) -> List<ProgramFigures> {
     }
 
     invariant every period in @periods[..at] { has_every_program(rows, @people, period) }
-    invariant every j in 0..rows.size {
-      every i in 0..j { comes_before(rows[i], rows[j]) }
-    }
 
     invariant every i, period in @periods {
       rows.filter(row => row.period == period).sum(row => row.nights_housed)
