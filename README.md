@@ -34,6 +34,27 @@ For an auditor, `--show spells` and `--show outcomes` print the rows behind the 
 `--show unmatched` lists the check-ins that fell in no stay. The exit code is 1 for wrong input, 2 for a
 wrong option or a file that can't be read, and 3 if the output was lost.
 
+## Nights by program
+For funders, `--show programs` splits the nights housed between the programs. The example gives:
+
+    year,program,people_housed,nights_housed
+    2024/25,flats,2,373
+    2024/25,hostel,2,106
+    2024/25,rooms,1,48
+    2025/26,flats,3,624
+    2025/26,rooms,1,61
+
+A row is there just when it has a night, and bridged and unconfirmed nights belong to no program. Someone
+who moves is in both programs' rows, so a year's people can add up to more than the report's.
+
+- **A night counts once, even if two programs' stays confirm it.** It goes to the stay with the later
+  move-in, or if they began on the same day, to the program whose name is first by its bytes. So a respite
+  stay takes its nights from the flat that's kept meanwhile, and a program can have fewer nights and people
+  than its own records show. [NOTES.md](NOTES.md) has this choice as an open question.
+- **This listing always comes from today's records,** like the unmatched check-ins. So a published year's
+  rows include its corrections, and add up to its nights housed with those corrections made. Nights can
+  also move between programs with no correction, so keep a copy of what you send to a funder.
+
 ## Publishing a year
 An audited report can't be reprinted, but evidence comes late and records get corrected. So at each year's
 end, save a *publication file*, and give the latest one to every later run. With the example's files:
@@ -177,7 +198,8 @@ fn main() {
 }
 ```
 
-A Ledger also has `spell_parts()`, `findings()` and `unmatched_check_ins()`. If rows clash, `Ledger(…)`
+A Ledger also has `spell_parts()`, `findings()`, `unmatched_check_ins()` and `program_figures()`, whose
+rows each have a `period`, `program`, `people_housed` and `nights_housed`. If rows clash, `Ledger(…)`
 fails with `ClashingStays`, whose `clashes` each have a `person`, `program`, `move_in` and `move_outs`.
 After `with_published`, `published_years()` has each one's cut-off, and `net_changes()` adds up the
 corrections. `publish` fails with `CannotPublish`, `with_published` with `Mismatch`, and
@@ -210,6 +232,13 @@ no publication file:
   table above and NOTES.md give their latest spell in it. A spell never falls short if it has an open
   stay or could still be bridged, and is never lost while it has recent contact.
 
+Proved about `program_figures()`, with or without a publication file:
+- **Credit.** Each night housed goes to just one program, by the rule in "Nights by program". That program
+  has a stay that includes the night, and a later move-out from it or a later check-in of its own.
+- **Rows.** A program has a row for a year, or a time outside the years, just when it has a night in it. The
+  row has those nights, and the people who had any. The rows are in order, none is repeated, and each
+  year's add up to the nights housed that today's records give it.
+
 Proved about publishing, of the values that the library is given and returns:
 - **Publishing.** A year can be published just when it's the earliest that hasn't been, and the cut-off is
   after its last day. Earlier publications are kept unchanged. The new one has this run's cut-off, rules
@@ -225,8 +254,8 @@ Proved about publishing, of the values that the library is given and returns:
 The proofs are about one run, and take the records and their ids as true. They don't show that a
 call never panics, and a claim needn't stay in its year when newer records arrive. They judge the code by
 the definitions in src/evidence.stet, src/figures.stet, src/published_figures.stet and the other `spec fn`s.
-src/audit.stet checks the nights housed, the milestones reached and the unmatched check-ins against the
-bare records.
+src/audit.stet checks the nights housed, their programs, the milestones reached and the unmatched check-ins
+against the bare records.
 
 Only tested, by examples and against a model that walks the calendar a day at a time, with drawn
 records, years, gap limits, contact limits and milestones of up to 13 months:
@@ -250,5 +279,6 @@ month.
 Reading, printing, the refusals' messages and the exit codes are tested by examples. One publication file is
 cut at every byte, and has each of its bits changed. A script adds the library to a new project and runs
 the example above. A report on 200,000 people, with 1.8 million records, took under two seconds and about
-700 MB. Publishing a year for them, or reading two back with a million corrections, took under three
-seconds. At that size, each published year adds 30 to 60 MB to the file, and up to 1.5 seconds to a run.
+800 MB, as did `--show programs`. Publishing a year for them, or reading two back with a million
+corrections, took under three seconds. At that size, each published year adds 30 to 60 MB to the file, and
+up to 1.5 seconds to a run.
