@@ -138,7 +138,7 @@ after the spell's first day. *Contact* is evidence, or an unmatched check-in whe
 | Reached | The spell has evidence on or after the milestone's date | the milestone's date |
 | Fell short | Every stay in the spell ended before then, and it's too late to bridge the gap | its last evidence |
 | Lost contact | The spell has an open stay, and no contact for more than `lost_after_days` | its last evidence |
-| Too recent | They're still in contact, or could still come back in time | its last evidence |
+| Too recent | The spell has an open stay and recent contact, or every stay has ended but the gap could still be bridged | its last evidence |
 
 Each year counts a person once for each milestone, by their latest spell that it reports. Once they've
 reached a milestone, they aren't judged against it again. [NOTES.md](NOTES.md) has the finer rules.
@@ -148,8 +148,9 @@ reached a milestone, they aren't judged against it again. [NOTES.md](NOTES.md) h
   was already reported, or move a milestone into another year, with no warning. Nor can a run tell that its
   file isn't the latest, so always give `--published` the newest one.
 - **An old copy of a corrected row still counts, unless the two clash.** One with another move-in is a
-  second stay, and one that was corrected to a cancelled booking keeps its nights. So the figures can be
-  too high, and the correction can be missed. When you correct a row, remove the old one.
+  second stay, and one that was corrected to a cancelled booking keeps its nights. One with an earlier
+  move-out or a stricter reason can end a spell too soon. So the figures can be too high or too low, and
+  the correction can be missed. When you correct a row, remove the old one.
 - **A check-in says that the person is still in that stay.** So it confirms the nights before it, however
   long the silence. Don't enter a follow-up after they've left as a check-in.
 - **A later stay in the same program stops an open stay's check-ins.** Once the later stay has ended, they
@@ -211,13 +212,13 @@ no publication file:
 - **People.** Everyone with a record is in the ledger once, with all of their own records and nobody
   else's. It uses the definitions and the cut-off that it was given, and refuses only bad years, a
   reason that has no gap rule, or a clash.
-- **Clashes.** Records with a clash are always refused. So once a row gives a move-out, a cancelled booking
-  aside, no night from then on is counted unless a stay with another program or move-in includes it.
+- **Clashes.** Records with a clash are always refused. Once a stay has a move-out, it provides no night
+  from that day on, whatever other copies of its row say. A cancelled booking doesn't count as a move-out.
 - **Stays.** Every stay that had begun is used, unless it ended on the day it began, or is an open copy
   of a closed one. A closed one runs to its move-out, and an open one to its last check-in before any
-  later move-in in its program. Each has its own gap limit. The unmatched check-ins are just those up to
-  the cut-off that are in neither kind of stay, so none is from during a closed stay in its program.
-- **Years.** Each has the dates that it was given, and has one row. No day is in two rows. Time outside
+  later move-in in its program. Each has the gap limit for its reason. A check-in up to the cut-off is
+  unmatched just when it falls in none of that person's stays in its program.
+- **Years.** Each has its own dates and one row in the report. No day is in two rows. Time outside
   the years has a row if anyone has a night housed or an outcome in it.
 - **Nights.** A row's nights housed are, for each person, those that at least one confirmed stay covers,
   and its people housed are those who have any. So overlaps count once, and gaps add nothing. The rows
@@ -228,9 +229,9 @@ no publication file:
 - **Milestones.** The date is in calendar months, and at least four weeks for each. A milestone is
   claimed for a person's first spell with evidence on or after that date, in the row of that date. The
   rows' "reached" add up to the number of people who ever reached it, so nobody is claimed twice.
-- **Other outcomes.** Each row counts a person at most once for a milestone, with the outcome that the
-  table above and NOTES.md give their latest spell in it. A spell never falls short if it has an open
-  stay or could still be bridged, and is never lost while it has recent contact.
+- **Other outcomes.** Each row counts a person at most once for a milestone, by their latest spell in
+  it, as "How it judges" and NOTES.md say. A spell never falls short if it has an open stay or could still
+  be bridged. It's never lost while it has recent contact, but can be while its gap could still be bridged.
 
 Proved about `program_figures()`, with or without a publication file:
 - **Credit.** Each night housed goes to just one program, by the rule in "Nights by program". That program
@@ -239,17 +240,21 @@ Proved about `program_figures()`, with or without a publication file:
   row has those nights, and the people who had any. The rows are in order, none is repeated, and each
   year's add up to the nights housed that today's records give it.
 
-Proved about publishing, of the values that the library is given and returns:
+Proved about publishing, apart from writing and reading the file:
 - **Publishing.** A year can be published just when it's the earliest that hasn't been, and the cut-off is
-  after its last day. Earlier publications are kept unchanged. The new one has this run's cut-off, rules
-  and new corrections, each person's nights and outcomes, and a row that's right in the ways above.
+  after its last day. Earlier publications are kept unchanged. The new one saves this run's cut-off, rules
+  and new corrections, each person's nights and outcomes, and the year's row, which meets the rules above.
 - **Later runs.** Publications are accepted just when the cut-off and the definitions follow on from them,
   as "Publishing a year" says. Whatever the records are, the report then has each published year's row as
-  it was saved, and its other rows as they'd be with no file. Published corrections are listed unchanged.
+  it was saved, and its other rows as they'd be with no file.
 - **Corrections.** Each new one is a real change, from what was last published to what the records now
   say, and no two are for the same person, year and figure. Once they've all been made, each person's
   nights and outcomes in each published year are those of a run with no publication file. So, net of
   corrections, their nights housed count once, and no two years claim their milestone.
+
+**Gathering the corrections that earlier publications hold is only tested.** The proofs about corrections
+take that list as complete. So it isn't proved that a published correction is always listed unchanged, or
+that it's never reported a second time.
 
 The proofs are about one run, and take the records and their ids as true. They don't show that a
 call never panics, and a claim needn't stay in its year when newer records arrive. They judge the code by
@@ -264,12 +269,13 @@ records, years, gap limits, contact limits and milestones of up to 13 months:
 - Bridged and unconfirmed nights, and the rows outside the years that have nothing else.
 - Every row and date of `spell_parts()` and `findings()`, and that they add up to the report.
 - That `unmatched_check_ins()` lists each person's, in order.
-- That shuffling or repeating the records, or adding an older export of the stays, changes no figure,
-  spell or finding.
+- That shuffling or repeating the records changes no figure, spell or finding. Nor does adding an older
+  export of the stays, if it differs only in lacking the later stays and move-outs.
 - That a later cut-off never takes back a night or a claim, or moves a claim to a later year.
 - That a published year's rows in `spell_parts()` and `findings()` are as published, and that its row's
   bridged and unconfirmed nights are those of the run that published it.
-- The order of the corrections, and `net_changes()`, which adds them up for the report.
+- That `corrections()` has every published correction, and is in order, and that `net_changes()` adds
+  them up for the report.
 - That a publication file reads back as it was written, and that the records' order doesn't change it.
 
 Checked at run time, whenever a record is read or made: an id or a year's name isn't blank, a move-out
