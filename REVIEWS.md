@@ -65,3 +65,64 @@ One slip gets past the claims. In a scratch copy, `Ledger.published_corrections`
 publication with two or more corrections, and all 125 claims were still proved. The claims use that same
 function to say what has been published, so they don't rule out a published correction being dropped from
 the listing, and then reported again. The committed function is right, and src/model.tests checks the listing.
+
+## 2027-01-07, at 028c538
+A second review of the same code, which looked where the first didn't. It found no new bug. The one above
+is still there.
+
+The inputs below use the example's definitions, no check-ins and `--as-of 2026-04-01`, unless they say otherwise.
+
+### For the owner to decide
+These go on from the seven above. Each could hurt a user. All were seen, and give no warning.
+
+8. **Should an open copy of a cancelled booking count as a stay?** It can claim a milestone through a
+   booking that never happened. `a,hostel,2024-05-01,2024-08-01,`, `a,flats,2024-08-08,2024-08-08,` and
+   `a,hostel,2024-08-15,2024-12-01,` fall short of six months. Add `a,flats,2024-08-08,,`, from an export made
+   before the cancellation, and a reaches six months, with 14 nights bridged and 493 unconfirmed.
+   It isn't listed as a bug, since a test asks for it, and the open row could be a new booking on the same
+   day. But README.md says that an older export changes no figure "if it differs only in lacking the later
+   stays and move-outs", and this one does change them. So either the rule or that sentence should change.
+9. **Should being housed during a gap break the spell?** `a,flats,2024-05-01,2024-08-01,hospital` and
+   `a,flats,2024-09-01,2025-01-01,` reach six months. Add one night, `a,respite,2024-08-01,2024-08-02,`, and a
+   falls short, since 7 nights are now allowed and not 60. The same happens with `a,support,2024-06-01,,`
+   and a support check-in on 2024-08-05.
+10. **Should a planned move-out become evidence just because its day has come?** `a,flats,2025-01-01,2026-01-01,`
+    may be a twelve-month lease that nobody looked at again. As of 2025-12-31 it has no nights, and is lost
+    contact. A day later it has 365 nights and both milestones. README.md doesn't warn staff of this.
+11. **Should a date that can't be right be pointed out?**
+    - `a,flats,2024-05-01,2204-08-01,eviction`, a slip for 2024, gives no nights and lost contact.
+    - `a,flats,2204-05-01,,` is left out, and nothing says how many rows were after the cut-off.
+    - `--as-of 2062-04-30 --publish 2024/25` is accepted, and takes planned move-outs as evidence. That file
+      then refuses every run with a cut-off before 2062.
+12. **Should a stay from before the first year keep someone out of the outcomes?**
+    `a,flats,2024-05-01,2024-06-01,eviction` falls short of six months in 2024/25. Add
+    `a,flats,2023-01-01,2023-08-01,`, and 2024/25 has no six-month outcome for a. So a year's failures depend on
+    how far back the export goes, and nothing counts the people who weren't judged again.
+13. **Should ids that differ only in case be pointed out?** `a,flats,2024-05-01,2025-01-01,` and the same row
+    for `A` give two people, 490 nights and two milestones. The placeholder `NULL` is one person, so
+    `NULL,flats,2024-05-01,2024-08-01,` and `NULL,flats,2024-08-03,2024-12-01,` reach six months together.
+14. **Is README.md's warning enough for these two gaps?** Publish 2024/25 as of 2025-06-30, with just
+    `a,flats,2024-09-01,2025-06-01,`.
+    - An older publication file lets a year be published twice. Change the move-in to 2024-11-01, and publish
+      2025/26: a reached six months. Change it to 2024-12-15, and publish 2025/26 from the first file again: a
+      fell short. Both files are accepted afterwards. If `--published` is given twice, only the last is used.
+    - Change the program to `hostel` instead. All 212 of 2024/25's nights move to the hostel, with no
+      correction, so two funders can each be told that the same nights were theirs.
+
+### What was tried
+- **The build from before `--show programs`** (c35a400) beside today's, on 400 drawn sets of records with five
+  publications each. The report, the four older listings and the publication files were the same, byte for byte.
+- **Definitions that changed between those publications:** new reasons, later years redrawn, years of one day,
+  time between the years and no milestones. Ids and programs had line breaks, quotes, NULs, formulas and a
+  false checksum line. Published rows and corrections never changed. Published nights housed, nights bridged
+  and outcomes, with their corrections, matched a run with no file, and the programs added up to that run's.
+- **40,000 damaged copies of the example's files,** many with extreme dates and limits. None panicked or printed
+  part of an answer, and each publication file that was made read back with no corrections.
+- **Exports and the command line:** dates with times and zones, quoted empty cells, blank rows and columns,
+  headers that differ only in a space, line numbers after a cell of several lines, empty and repeated options,
+  a slow pipe and a closed standard output.
+- **The library,** from a new project: following on from a publication that was never saved, and its failures.
+  It doesn't trim ids as the CSV reader does, so `"a"` and `"a "` are two people there.
+- **Size,** with 200,000 people over ten years. Publishing 40 quarters in turn, with five milestones, grew
+  steadily to 10 s a run, a file of 800 MB and 3.4 GB of memory. A report with 24 milestones took 7 s by year,
+  and 64 s by month, which was the slowest run.
