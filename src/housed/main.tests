@@ -599,3 +599,73 @@ test "a program takes a night from another only once a check-in confirms it" wit
     expect programs_as_of("2026-04-01") == ["2025/26,flats,1,5", "2025/26,hostel,1,25"]
   })
 }
+
+// The third row was exported before the booking was cancelled.
+const cancelled_rows: List<Text> = [
+  "a,hostel,2024-05-01,2024-08-01,",
+  "a,flats,2024-08-08,2024-08-08,",
+  "a,flats,2024-08-08,,",
+  "a,hostel,2024-08-15,2024-12-01,",
+]
+
+// A year's people and nights, and then its outcomes at each milestone.
+fn year_as_of(year: Str, as_of: Str, options: Str = "") -> List<Text> {
+  printed(as_of, options)
+    .lines()
+    .filter_map(line => line.strip_prefix("{year}  "))
+    .map(row => row.words().list().join(" "))
+}
+
+const empty_year: List<Text> = ["0 0 0 0", "6 0 0 0 0", "12 0 0 0 0"]
+
+test "an open copy of a cancelled booking bridges no gap, and earns no milestone" with scenarios {
+  planned = each("", "2026-08-08")
+  rows = cancelled_rows.map(row => row.replace(",,", ",{planned},"))
+  listed = each(copy rows, rows.reversed())
+  with_example(() => {
+    write_stays(listed)
+    expect year_as_of("2024/25", "2026-04-01") == ["1 200 0 0", "6 0 1 0 0", "12 0 1 0 0"]
+    expect year_as_of("2025/26", "2026-04-01") == empty_year
+  })
+}
+
+test "an open stay counts if it has a check-in, or the cancelled booking was elsewhere"
+    with scenarios {
+  (program, check_in) = each(("flats", "a,flats,2024-08-08"), ("rooms", ""))
+  var rows = copy cancelled_rows
+  rows[1] = "a,{program},2024-08-08,2024-08-08,"
+  with_example(() => {
+    write_stays(rows)
+    write_file("check-ins.csv", "person,program,date\n{check_in}")
+    expect year_as_of("2024/25", "2026-04-01") == ["1 200 14 128", "6 1 0 0 0", "12 0 0 1 0"]
+    expect year_as_of("2025/26", "2026-04-01") == ["0 0 0 365", "6 0 0 0 0", "12 0 0 0 0"]
+  })
+}
+
+test "a rebooked stay counts once the cut-off has reached its check-in" with scenarios {
+  with_example(() => {
+    write_stays(cancelled_rows[1..3])
+    write_file("check-ins.csv", "person,program,date\na,flats,2025-03-01\n")
+    expect year_as_of("2024/25", "2025-02-28") == empty_year
+    expect year_as_of("2025/26", "2025-02-28") == empty_year
+    expect year_as_of("2024/25", "2025-03-01") == ["1 205 0 0", "6 1 0 0 0", "12 0 0 0 1"]
+  })
+}
+
+// An earlier version, which counted the open copy, wrote this from `cancelled_rows`.
+const open_copy_counted: [u8] = embed "open-copy-counted.published"
+
+test "a year that was published with a cancelled booking's open copy is corrected" with scenarios {
+  with_example(() => {
+    write_stays(cancelled_rows)
+    write_file("ONE", open_copy_counted)
+    expect year_as_of("2024/25", "2026-04-01", "--published ONE")
+      == ["1 200 14 128", "6 1 0 0 0", "12 0 0 1 0"]
+    expect corrections_as_of("2026-04-01", "ONE") == [
+      "a,2024/25,(new),nights_bridged,14,0",
+      "a,2024/25,(new),nights_unconfirmed,128,0",
+      "a,2024/25,(new),6_months,reached,fell_short",
+      "a,2024/25,(new),12_months,lost_contact,fell_short",
+    ]
+  })
+}
