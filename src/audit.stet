@@ -71,7 +71,7 @@ pub proof fn no_night_follows_a_move_out(
   }
 
   if night >= as_of { return }
-  spec current = current_stays(stays, as_of)
+  spec current = current_stays(stays, check_ins, as_of)
   prove is_counted(ended, as_of) and is_closed(ended, as_of)
   prove every stay in current {
     if is_same_stay(stay, ended) and is_counted(stay, as_of) { not includes(stay, night) }
@@ -79,6 +79,26 @@ pub proof fn no_night_follows_a_move_out(
 
   prove if is_housed(history.stretches, night) {
     any stay in current { is_counted(stay, as_of) and includes(stay, night) }
+  }
+}
+
+// No spell, night or outcome rests on a move-in that was cancelled, unless a later move-out or a
+// check-in shows that the person came after all.
+pub proof fn nothing_rests_on_a_cancelled_booking(
+  history: History,
+  stays: [Stay],
+  check_ins: [CheckIn],
+  gaps: GapRules,
+  as_of: Day,
+  stretch: Stretch,
+) {
+  require history.rests_on(stays, check_ins, gaps, as_of), history.stretches.has(stretch)
+  require has_cancelled_booking(stays, stretch.program.value, stretch.from)
+  claim any stay in stays {
+    stay.program == stretch.program.value
+      and stay.move_in.day_number() == stretch.from
+      and (is_between(stay.move_out, stretch.from + 1, as_of)
+        or any check_in in check_ins { falls_in(check_in, stay, stays, as_of) })
   }
 }
 

@@ -11,9 +11,10 @@ pub spec fn check_ins_of(person: Str, check_ins: [CheckIn]) -> [CheckIn] {
   check_ins.filter(check_in => check_in.person == person)
 }
 
-// One person's stays, without the rows that a recorded move-out has made out of date.
-pub spec fn current_stays(stays: [Stay], as_of: Day) -> [Stay] {
-  stays.filter(stay => not is_open_copy(stay, stays, as_of))
+// One person's stays, without the rows that a move-out or a cancellation has made out of date.
+pub spec fn current_stays(stays: [Stay], check_ins: [CheckIn], as_of: Day) -> [Stay] {
+  left = stays.filter(stay => not is_open_copy(stay, stays, as_of))
+  left.filter(stay => not is_called_off(stay, left, check_ins, as_of))
 }
 
 pub spec fn is_open_copy(stay: Stay, stays: [Stay], as_of: Day) -> Bool {
@@ -22,6 +23,19 @@ pub spec fn is_open_copy(stay: Stay, stays: [Stay], as_of: Day) -> Bool {
       and is_closed(other, as_of)
       and other.program == stay.program
       and other.move_in.day_number() == stay.move_in.day_number()
+  }
+}
+
+// The stay is an open copy of a cancelled booking, and no check-in shows that it was booked again.
+pub spec fn is_called_off(stay: Stay, stays: [Stay], check_ins: [CheckIn], as_of: Day) -> Bool {
+  not is_closed(stay, as_of)
+    and has_cancelled_booking(stays, stay.program, stay.move_in.day_number())
+    and every check_in in check_ins { not falls_in(check_in, stay, stays, as_of) }
+}
+
+pub spec fn has_cancelled_booking(stays: [Stay], program: Str, day: Day) -> Bool {
+  any stay in stays {
+    stay.program == program and stay.move_in.day_number() == day and stay.move_out == stay.move_in
   }
 }
 

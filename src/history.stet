@@ -5,8 +5,8 @@ import time { Date }
 import ./calendar { Day, Period }
 import ./credits { is_credited }
 import ./evidence {
-  are_confirmed, current_stays, has_clash, has_unknown_reason, is_closed, is_counted, is_same_stay,
-  is_unmatched,
+  are_confirmed, current_stays, falls_in, has_cancelled_booking, has_clash, has_unknown_reason,
+  is_closed, is_counted, is_same_stay, is_unmatched,
 }
 import ./milestones { Cutoff, Months, reported_in }
 import ./nights { are_in_order, housed_between, is_housed }
@@ -67,7 +67,7 @@ pub spec fn History.rests_on(
 ) -> Bool {
   opaque
 
-  current = current_stays(own_stays, as_of)
+  current = current_stays(own_stays, check_ins, as_of)
   not has_clash(own_stays, as_of)
     and are_confirmed(@stretches, current, check_ins, gaps, as_of)
     and @unmatched == check_ins.filter(check_in => is_unmatched(check_in, current, as_of))

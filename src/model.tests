@@ -91,6 +91,12 @@ fn draw_world(edit rng: random.Rng) -> World {
     })
   }
 
+  // Now and then, a row is listed as a cancelled booking too.
+  for _ in 0..rng.below(3) {
+    row = rng.choice(rows) else break
+    rows.push(Row { ..row, end: row.start })
+  }
+
   for _ in 0..rng.below(12) {
     day = begins + draw_day(edit rng, 190 * scale, grain)
     visits.push(Visit { person: people[rng.below(2)], program: programs[rng.below(2)], day })
@@ -146,12 +152,30 @@ fn real_rows(world: World, person: Str) -> List<Row> {
     row => row.person == person and row.start <= world.as_of and row.end != row.start
   )
 
-  // A move-out settles every open row that has the same program and start.
+  // A move-out settles every open row that has the same program and start. So does a cancellation,
+  // unless the row has had a visit.
   closed = rows.filter(row => row.end is some(end) and end <= world.as_of)
+  cancelled = world.rows.filter(row => row.person == person and row.end == row.start)
   rows.filter(row => {
-    closed.has(row)
-      or not closed.any(other => other.program == row.program and other.start == row.start)
+    if closed.has(row) { return true }
+    if row.starts_with_any(closed) { return false }
+    not row.starts_with_any(cancelled) or last_visit(world, rows, row) is not none
   })
+}
+
+fn Row.starts_with_any(self, rows: [Row]) -> Bool {
+  rows.any(other => other.program == @program and other.start == @start)
+}
+
+// Follows an open row until another of the person's `rows` begins in its program.
+fn last_visit(world: World, rows: [Row], row: Row) -> Int? {
+  var last: Int? = none
+  for day in row.start..=world.as_of {
+    if rows.any(other => other.program == row.program and row.start < other.start == day) { break }
+    if world.visits.has(Visit { person: row.person, program: row.program, day }) { last = day }
+  }
+
+  last
 }
 
 fn known_stays(world: World, person: Str) -> List<Known> {
@@ -170,15 +194,7 @@ fn known_stays(world: World, person: Str) -> List<Known> {
       }
     }
 
-    var last = row.start
-    for day in row.start..=world.as_of {
-      if rows.any(other => other.program == row.program and row.start < other.start == day) {
-        break
-      }
-
-      if world.visits.has(Visit { person, program: row.program, day }) { last = day }
-    }
-
+    last = last_visit(world, rows, row) else row.start
     is_in_touch =
       recent_strays.any(stray => stray.program == row.program and stray.date >= to_date(row.start))
     Known {
@@ -558,12 +574,17 @@ test "shuffling or repeating the records changes no figure, spell or finding" (s
   }
 }
 
-// The stays as they'd have been exported on an earlier day.
+// The stays as they'd have been exported on an earlier day. A booking hadn't been cancelled yet,
+// unless a visit would fall in its open row, which makes that a new booking.
 fn rows_on(world: World, day: Int) -> List<Row> {
-  world.rows.filter(row => row.start <= day).map(row => if row.end is some(end) and end > day {
-    Row { ..row, end: none, reason: none }
-  } else {
-    row
+  world.rows.filter(row => row.start <= day).map(row => {
+    was_open = if row.end == row.start {
+      last_visit(world, real_rows(world, row.person), row) is none
+    } else {
+      row.end is some(end) and end > day
+    }
+
+    if was_open { Row { ..row, end: none, reason: none } } else { row }
   })
 }
 
@@ -574,6 +595,17 @@ test "adding an older export of the stays changes no figure, spell or finding" (
     var rows = world.rows + rows_on(world, world.begins + rng.below(world.as_of - world.begins))
     rng.shuffle(edit rows)
     expect_same_figures(ledger_of(world), ledger_of(World { ..world, rows }))
+  }
+}
+
+test "cancelled bookings change no night housed, program or unmatched check-in" (seed: u64) {
+  var rng = random.new(seed)
+  for _ in 0..20 {
+    world = draw_accepted_world(edit rng)
+    ledger = ledger_of(world)
+    without = ledger_of(World { ..world, rows: world.rows.filter(row => row.end != row.start) })
+    expect ledger.program_figures() == without.program_figures()
+    expect ledger.unmatched_check_ins() == without.unmatched_check_ins()
   }
 }
 

@@ -72,7 +72,7 @@ pub data Confirmed {
 // Leaves out each open stay that's also listed with its move-out, as happens when exports of
 // different dates are joined.
 fn without_open_copies(stays: [Stay], as_of: Day) -> List<Stay> {
-  claim result == current_stays(stays, as_of)
+  claim result == stays.filter(stay => not is_open_copy(stay, stays, as_of))
 
   var finished = Set<(Text, Day)>()
   for at, stay in stays {
@@ -102,7 +102,7 @@ fn without_open_copies(stays: [Stay], as_of: Day) -> List<Stay> {
 
 // Works out what one person's records confirm, from those that are dated `as_of` or earlier.
 pub fn confirm(listed: [Stay], check_ins: [CheckIn], gaps: GapRules, as_of: Day) -> Confirmed {
-  spec current = current_stays(listed, as_of)
+  spec current = current_stays(listed, check_ins, as_of)
   claim fails == has_unknown_reason(listed, gaps, as_of)
   claim if succeeds {
     are_confirmed(result.stretches, current, check_ins, gaps, as_of)
