@@ -25,6 +25,8 @@
 12. A program is credited only with nights that its own stays confirm.
 13. Each night housed is credited to just one program. So a year's programs add up to its nights housed
     in a run without a publication file.
+14. An open copy of a cancelled booking, with no check-in in it, changes no figure, spell or outcome.
+15. A cancelled booking changes no night housed, no night's program and no unmatched check-in.
 
 A published year's rows met rules 1 to 6 on the day that they were published as of. In any later run,
 those rules hold net of corrections: a person's night counts once, and their milestone is claimed in just
@@ -53,8 +55,8 @@ one year.
 - If an open and a closed stay begin on one day in one program, the open one is an older copy of it, and
   is left out.
 - A stay whose move-out is after the cut-off is open, and its reason isn't looked at.
-- A stay that ends on the day it began is a cancelled booking, and is ignored. It bridges nothing, and
-  isn't evidence.
+- A stay that ends on the day it began is a cancelled booking. It bridges nothing, and isn't evidence.
+  An unmatched check-in doesn't make its open copy count, and so isn't contact for that copy.
 - A refusal for a clash leaves out the stay's cancelled bookings, and its move-outs after the cut-off.
   Its lines are in order of the ids' bytes, so p10 comes before p9, and then of the move-in.
 - The stay that ended last sets the gap that may follow. If several ended together, the strictest does.

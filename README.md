@@ -128,6 +128,10 @@ which row is true, so the run is refused, with a line for each such stay. Remove
 A repeated row isn't a clash, and nor is one that differs only in its reason, an open copy, or a stay that
 ends on the day it began, which is how a cancelled booking is recorded.
 
+An open stay with the same person, program and move-in as a cancelled booking is left out, as if its row
+weren't there. But if a check-in falls in it by the cut-off, it's taken as a new booking on the same day,
+and counts. A closed stay beside a cancelled booking always counts.
+
 ## How it judges
 *Evidence* is a move-in, a check-in or a recorded move-out. An open stay provides nights up to its last
 evidence, and the nights since then are *unconfirmed*. A milestone's date is that many calendar months
@@ -151,6 +155,8 @@ reached a milestone, they aren't judged against it again. [NOTES.md](NOTES.md) h
   second stay, and one that was corrected to a cancelled booking keeps its nights. One with an earlier
   move-out or a stricter reason can end a spell too soon. So the figures can be too high or too low, and
   the correction can be missed. When you correct a row, remove the old one.
+- **A stay that's rebooked for the same day looks like an old copy of the cancelled booking.** Until it has
+  a check-in or a move-out, it counts only if staff remove the cancelled row.
 - **A check-in says that the person is still in that stay.** So it confirms the nights before it, however
   long the silence. Don't enter a follow-up after they've left as a check-in.
 - **A later stay in the same program stops an open stay's check-ins.** Once the later stay has ended, they
@@ -214,10 +220,11 @@ no publication file:
   reason that has no gap rule, or a clash.
 - **Clashes.** Records with a clash are always refused. Once a stay has a move-out, it provides no night
   from that day on, whatever other copies of its row say. A cancelled booking doesn't count as a move-out.
-- **Stays.** Every stay that had begun is used, unless it ended on the day it began, or is an open copy
-  of a closed one. A closed one runs to its move-out, and an open one to its last check-in before any
-  later move-in in its program. Each has the gap limit for its reason. A check-in up to the cut-off is
-  unmatched just when it falls in none of that person's stays in its program.
+- **Stays.** Every stay that had begun is used, apart from three kinds that never are: a cancelled booking,
+  an open copy of a closed stay, and an open copy of a cancelled booking with no check-in in it. A closed
+  stay runs to its move-out, and an open one to its last check-in before any later move-in in its program.
+  Each has the gap limit for its reason. A check-in up to the cut-off is unmatched just when it falls in
+  none of that person's stays in its program.
 - **Years.** Each has its own dates and one row in the report. No day is in two rows. Time outside
   the years has a row if anyone has a night housed or an outcome in it.
 - **Nights.** A row's nights housed are, for each person, those that at least one confirmed stay covers,
@@ -259,8 +266,8 @@ that it's never reported a second time.
 The proofs are about one run, and take the records and their ids as true. They don't show that a
 call never panics, and a claim needn't stay in its year when newer records arrive. They judge the code by
 the definitions in src/evidence.stet, src/figures.stet, src/published_figures.stet and the other `spec fn`s.
-src/audit.stet checks the nights housed, their programs, the milestones reached and the unmatched check-ins
-against the bare records.
+src/audit.stet checks the nights housed, their programs, the milestones reached, the cancelled bookings and
+the unmatched check-ins against the bare records.
 
 Only tested, by examples and against a model that walks the calendar a day at a time, with drawn
 records, years, gap limits, contact limits and milestones of up to 13 months:
@@ -270,7 +277,9 @@ records, years, gap limits, contact limits and milestones of up to 13 months:
 - Every row and date of `spell_parts()` and `findings()`, and that they add up to the report.
 - That `unmatched_check_ins()` lists each person's, in order.
 - That shuffling or repeating the records changes no figure, spell or finding. Nor does adding an older
-  export of the stays, if it differs only in lacking the later stays and move-outs.
+  export of the stays, if it differs only in lacking the later stays, move-outs and cancellations,
+  unless a check-in falls in its open copy of a booking that has since been cancelled.
+- That cancelled bookings change no night housed, no night's program and no unmatched check-in.
 - That a later cut-off never takes back a night or a claim, or moves a claim to a later year.
 - That a published year's rows in `spell_parts()` and `findings()` are as published, and that its row's
   bridged and unconfirmed nights are those of the run that published it.

@@ -6,8 +6,8 @@ import json { Json }
 import time { Date }
 import ./calendar { Day, earliest_day }
 import ./evidence {
-  are_confirmed, current_stays, falls_in, has_unknown_reason, is_all_of, is_backed, is_closed,
-  is_counted, is_open_copy, is_stretch_of, is_unmatched,
+  are_confirmed, current_stays, falls_in, has_cancelled_booking, has_unknown_reason, is_all_of,
+  is_backed, is_called_off, is_closed, is_counted, is_open_copy, is_stretch_of, is_unmatched,
 }
 
 pub type Id = Text where not it.is_blank(), "can't be blank"
@@ -100,6 +100,49 @@ fn without_open_copies(stays: [Stay], as_of: Day) -> List<Stay> {
   })
 }
 
+// Leaves out each open stay that's also listed as a cancelled booking. It's kept if a check-in
+// falls in it, since it was then a new booking on the same day.
+fn without_called_off(take stays: List<Stay>, check_ins: [CheckIn], as_of: Day) -> List<Stay> {
+  proved require every stay in stays { not is_open_copy(stay, stays, as_of) }
+  claim result == (old stays).filter(stay => not is_called_off(stay, old stays, check_ins, as_of))
+
+  var cancelled = Set<(Text, Day)>()
+  for at, stay in stays {
+    invariant every key: (Text, Day) {
+      cancelled.has(key) == has_cancelled_booking(stays[..at], key.0, key.1)
+    }
+
+    if stay.move_out == stay.move_in { cancelled.add((stay.program, stay.move_in.day_number())) }
+  }
+
+  prove every stay in stays {
+    cancelled.has((stay.program, stay.move_in.day_number()))
+      == has_cancelled_booking(stays, stay.program, stay.move_in.day_number())
+  }
+
+  if cancelled.is_empty() { return stays }
+
+  begun = in_sequence(stays, as_of)
+  var visited = Set<(Text, Day)>()
+  for done, check_in in check_ins {
+    invariant every stay in stays {
+      is_closed(stay, as_of)
+        or visited.has((stay.program, stay.move_in.day_number()))
+          == any earlier in check_ins[..done] { falls_in(earlier, stay, stays, as_of) }
+    }
+
+    proof finds_every_copy(begun, stays, check_in, as_of)
+    if check_in.date.day_number() <= as_of and latest_stay(begun, check_in) is some(at) {
+      visited.add((begun[at].program, begun[at].move_in.day_number()))
+    }
+  }
+
+  stays.filter(stay => {
+    key = (stay.program, stay.move_in.day_number())
+    left_on(stay, as_of) is not none or not cancelled.has(key) or visited.has(key)
+  })
+}
+
 // Works out what one person's records confirm, from those that are dated `as_of` or earlier.
 pub fn confirm(listed: [Stay], check_ins: [CheckIn], gaps: GapRules, as_of: Day) -> Confirmed {
   spec current = current_stays(listed, check_ins, as_of)
@@ -112,7 +155,7 @@ pub fn confirm(listed: [Stay], check_ins: [CheckIn], gaps: GapRules, as_of: Day)
     result.unmatched == check_ins.filter(check_in => is_unmatched(check_in, current, as_of))
   }
 
-  stays = without_open_copies(listed, as_of)
+  stays = without_called_off(without_open_copies(listed, as_of), check_ins, as_of)
   begun = in_sequence(stays, as_of)
   unmatched = find_unmatched(begun, check_ins, as_of)
   proof same_stays_match(begun, stays, check_ins, as_of)

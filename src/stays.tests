@@ -72,9 +72,25 @@ test "an open copy of a closed stay doesn't outlast it" {
   expect confirmed.stretches == [closed("2025-01-01", "2025-02-01")]
 }
 
-test "an open stay isn't a copy of one in another program, or of one with no nights" {
+test "an open stay with a check-in isn't a copy of another program's, or of a cancelled booking" {
   other =
     each(closed_stay("2025-01-01", "2025-02-01", "rooms"), closed_stay("2025-01-01", "2025-01-01"))
   confirmed = at_midyear([open_stay("2025-01-01"), other], [seen("2025-03-01")])
   expect confirmed.stretches.has(open("2025-01-01", "2025-03-01"))
+}
+
+test "a check-in that's early, late, elsewhere or in a later stay revives no cancelled booking" {
+  stays: List<Stay> = [
+    open_stay("2025-01-01"),
+    closed_stay("2025-02-01", "2025-02-01"),
+    closed_stay("2025-03-01", "2025-03-05"),
+  ]
+  check_in = each(
+    seen("2025-01-31"),
+    seen("2025-07-01"),
+    seen("2025-02-01", "rooms"),
+    seen("2025-03-01"),
+    seen("2025-03-06"),
+  )
+  expect at_midyear(stays + [open_stay("2025-02-01")], [check_in]) == at_midyear(stays, [check_in])
 }

@@ -659,8 +659,10 @@ test "a year that was published with a cancelled booking's open copy is correcte
   with_example(() => {
     write_stays(cancelled_rows)
     write_file("ONE", open_copy_counted)
-    expect year_as_of("2024/25", "2026-04-01", "--published ONE")
-      == ["1 200 14 128", "6 1 0 0 0", "12 0 0 1 0"]
+    expect year_as_of("2024/25", "2026-04-01", "--published ONE") == [
+      "1 200 14 128", "6 1 0 0 0", "12 0 0 1 0", "(new) 0 0 -14 -128", "(new) 6 -1 +1 0 0",
+      "(new) 12 0 +1 -1 0",
+    ]
     expect corrections_as_of("2026-04-01", "ONE") == [
       "a,2024/25,(new),nights_bridged,14,0",
       "a,2024/25,(new),nights_unconfirmed,128,0",

@@ -55,6 +55,21 @@ proof fn finds_its_stay(sorted: [Stay], stays: [Stay], check_in: CheckIn, as_of:
   }
 }
 
+// The open stays that it falls in are those with that one's program and move-in.
+proof fn finds_every_copy(sorted: [Stay], stays: [Stay], check_in: CheckIn, as_of: Day) {
+  require is_sequence_of(sorted, stays, as_of)
+  claim every stay in stays {
+    is_closed(stay, as_of)
+      or falls_in(check_in, stay, stays, as_of)
+        == (check_in.date.day_number() <= as_of
+          and latest_stay(sorted, check_in) is some(at)
+          and sorted[at].program == stay.program
+          and sorted[at].move_in.day_number() == stay.move_in.day_number())
+  }
+
+  if check_in.date.day_number() <= as_of { finds_its_stay(sorted, stays, check_in, as_of) }
+}
+
 // One move-out tells whether it falls in any closed stay.
 proof fn finds_finished_stays(
   sorted: [Stay],
