@@ -671,3 +671,21 @@ test "a year that was published with a cancelled booking's open copy is correcte
     ]
   })
 }
+
+test "an option that's given twice is refused by name, even with the same value" with scenarios {
+  (name, options) = each(
+    ("--published", "--published TWO --published ONE"),
+    ("--published", "--published ONE --published TWO"),
+    ("--published", "--published TWO --publish 2025/26 --published=ONE"),
+    ("--as-of", "--as-of 2026-04-01"),
+    ("--show", "--show spells --show programs"),
+    ("--publish", "--publish 2025/26 --publish 2024/25"),
+  )
+  with_example(() => {
+    _ = publish_one()
+    write_file("TWO", printed("2026-04-01", "--published ONE --publish 2025/26"))
+    run = run_as_of("2026-04-01", options)
+    expect run.exit_code == 2 and run.stdout == ""
+    expect run.stderr.lines()[0].words().has(name)
+  })
+}
