@@ -32,7 +32,7 @@ is confirmed on a later day, so choose a date after the year's last day.
 
 For an auditor, `--show spells` and `--show outcomes` print the rows behind the figures as CSV, and
 `--show unmatched` lists the check-ins that fell in no stay. The exit code is 1 for wrong input, 2 for a
-wrong option or a file that can't be read, and 3 if the output was lost.
+wrong or repeated option or a file that can't be read, and 3 if the output was lost.
 
 ## Nights by program
 For funders, `--show programs` splits the nights housed between the programs. The example gives:
@@ -97,10 +97,11 @@ a year's own row to get what today's records say.
     Year     Reported in  Months  Reached  Fell short  Lost contact  Too recent
     2024/25  2025/26          12        0           0            -1           0
 
-- **Use a new file each year, and keep the old ones.** Each holds all the earlier publications. Don't send
-  the output to the file that `--published` names, since the shell empties it before it's read. A file
-  that's empty, cut short or altered is refused, though its checksum wouldn't stop a forger. It lists each
-  person's id and dates, so keep it as safely as the records.
+- **Use a new file each year, and keep the old ones.** Each holds all the earlier publications, so
+  `--published` takes just the newest, and is refused if it's given twice. Don't send the output to the
+  file that `--published` names, since the shell empties it before it's read. A file that's empty, cut
+  short or altered is refused, though its checksum wouldn't stop a forger. It lists each person's id and
+  dates, so keep it as safely as the records.
 - **Years are published in order,** each with a cut-off after its last day. No later run can have an
   earlier cut-off than the latest publication's.
 - **Changing the definitions means starting again without a publication file,** and publishing each year

@@ -79,7 +79,7 @@ fn answer(ledger: Ledger, options: Options) -> Text fails housed.CannotPublish {
 }
 
 fn main() -> u8 {
-  options = cli.read<Options>("housed") catch e { return cli.report(e) }
+  options = cli.read<Options>("housed", reject_repeats: true) catch e { return cli.report(e) }
   ledger = with_published(load(options), options) catch e {
     return match e {
       BadFile(bad) => {
