@@ -689,3 +689,33 @@ test "an option that's given twice is refused by name, even with the same value"
     expect run.stderr.lines()[0].words().has(name)
   })
 }
+
+const noted_stays =
+  "person,program,move_in,move_out,reason,notes,notes\na,flats,2024-05-01,2024-06-01,,x,y\n"
+
+test "extra columns may have the same name" with scenarios {
+  with_example(() => {
+    write_stays(["a,flats,2024-05-01,,"])
+    write_file("check-ins.csv", "id,person,program,date,id\n1,a,flats,2024-06-01,2\n")
+    expect programs_as_of("2026-04-01") == ["2024/25,flats,1,31"]
+
+    write_file("stays.csv", noted_stays)
+    write_file("check-ins.csv", "person,program,date\n")
+    expect programs_as_of("2026-04-01") == ["2024/25,flats,1,31"]
+  })
+}
+
+test "a bad row under repeated columns, or a needed column that's repeated, is refused"
+    with scenarios {
+  with_example(() => {
+    write_file("stays.csv", noted_stays + "b,flats,2024-13-01,,,x,y\n")
+    expect run_command(arguments)
+      == refusal("stays.csv: move_in: must be a date, such as 2026-01-02, on line 3")
+
+    write_file(
+      "stays.csv",
+      "person,program,move_in,move_out,reason,move_out\na,flats,2024-05-01,2024-06-01,,2024-07-01\n",
+    )
+    expect run_command(arguments) == refusal("stays.csv: two columns have the same name, on line 1")
+  })
+}
