@@ -1,3 +1,4 @@
+import random
 import ./src/helpers { closed_stay, open_stay, seen, usual_gaps, year }
 
 const header = "person,program,move_in,move_out,reason\n"
@@ -65,4 +66,85 @@ test "no kind of space around an id makes one person or program into two" {
   ids = each("p1{space},flats", "{space}p1,flats", "p1,{space}flats{space}")
   expect stays("{header}{ids},2025-03-01,,\n") == [open_stay("2025-03-01")]
   expect check_ins("person,program,date\n{ids},2025-03-01\n") == [seen("2025-03-01")]
+}
+
+// What a caller gets from the lines of a file: its records, or the reason that it's refused.
+fn reading_of(lines: [List<Text>], is_stays: Bool) -> Text {
+  text = lines.map(cells => cells.join(",")).join("\n")
+  (if is_stays { "{stays(text)}" } else { "{check_ins(text)}" }) catch e { "{e}" }
+}
+
+const extra_cells: List<Text> = [
+  "id",
+  " id ",
+  "notes",
+  "",
+  " ",
+  "Person",
+  `"a, ""b"""`,
+  "2025-13-01",
+]
+
+// Each starts with its header. Some of the rows are blank, and some are bad.
+const stay_lines: List<Text> = [
+  "person,program, move_in ,move_out,reason",
+  "p1,flats,2025-01-01,2025-02-01,hospital",
+  "p2,rooms,2025-03-01,,",
+  ",,,,",
+  ",,,,moved",
+  "p1,flats,2025-02-29,,",
+]
+
+const check_in_lines: List<Text> = [
+  "person,program,date", "p1,flats,2025-03-01", "p2,rooms,2025-04-01", ",,", "p1,flats,",
+]
+
+test "extra columns change no record and no refusal" (seed: u64) {
+  var rng = random.new(seed)
+  is_stays = rng.below(2) == 0
+  samples = if is_stays { stay_lines } else { check_in_lines }
+  var lines = List.filled_by(1 + rng.below(5), at => {
+    samples[if at == 0 { 0 } else { 1 + rng.below(samples.size - 1) }].split(',')
+      .map(cell => Text(cell))
+  })
+
+  plain = reading_of(lines, is_stays)
+  for _ in 0..6 {
+    column = rng.below(lines[0].size + 1)
+    for edit cells in lines {
+      cells.insert(column, extra_cells[rng.below(extra_cells.size)])
+    }
+
+    expect reading_of(lines, is_stays) == plain
+  }
+}
+
+test "an extra cell may be of any length" {
+  text = "notes,person,program,date,notes\n{"x".repeat(2 << 20)},p1,flats,2025-03-01,\n"
+  expect check_ins(text) == [seen("2025-03-01")]
+}
+
+test "a bad row's line number counts the line breaks in extra columns" {
+  lines = [
+    "\u{feff}",
+    `"case`,
+    `notes",person,program,move_in,move_out,reason,"case`,
+    `notes"`,
+    `"two`,
+    `lines",,,,,,`,
+    "x,p1,flats,2025-02-01,2025-01-31,,y",
+  ]
+  expect refusal_of_stays(lines.join(each("\n", "\r\n"))) == "move_out is before move_in, on line 7"
+}
+
+test "a needed column is refused if it's there twice, even with spaces around its name" {
+  name = each("person", "program", "move_in", "move_out", "reason")
+  again = each("{name}", " {name}", "{name}\t", "\" {name} \"")
+  rows = each("", "p1,p1,flats,2025-03-01,,\n")
+  expect refusal_of_stays("\n{again},{header}{rows}") == "two columns have the same name, on line 2"
+}
+
+expect check_ins("person,program,date, date\n") fails csv.ParseError {
+  line: 1,
+  kind: :duplicate_column,
 }
