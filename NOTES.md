@@ -27,6 +27,7 @@
     in a run without a publication file.
 14. An open copy of a cancelled booking, with no check-in in it, changes no figure, spell or outcome.
 15. A cancelled booking changes no night housed, no night's program and no unmatched check-in.
+16. Extra columns never change an answer.
 
 A published year's rows met rules 1 to 6 on the day that they were published as of. In any later run,
 those rules hold net of corrections: a person's night counts once, and their milestone is claimed in just
@@ -68,8 +69,9 @@ one year.
 - Years may be of any length and in any order, but can't overlap or share a name. Time before, between
   or after them has rows of its own, in parentheses, if anything falls there.
 - Ids and reasons are compared exactly, apart from spaces around a CSV cell. Around an id, that includes
-  no-break and zero-width spaces. Every column has to be there, and extra ones are ignored. One bad row
-  refuses the whole run.
+  no-break and zero-width spaces. One bad row refuses the whole run.
+- A row whose needed cells are all empty is skipped, whatever its extra columns hold. But every row has to
+  be valid CSV, with a cell for each column.
 - In the CSV listings, `until` is the day after the last night, and a cell that a spreadsheet could run
   as a formula gets a `'` before it.
 - Programs share out each night by the stays that confirm that night. So an open stay takes no night from

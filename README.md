@@ -120,6 +120,9 @@ a year's own row to get what today's records say.
   `lost_after_days` and `gaps`. A gap of up to `max_nights` is bridged. After a stay with a reason,
   the limit in `by_reason` applies instead, and a reason that isn't listed there is refused.
 
+Each of those columns has to be there just once, with or without spaces around its name. Extra columns are
+ignored, whatever they're called.
+
 Rows *clash* if they have the same person, program and move-in, and different move-outs that are both on
 or before the cut-off. That can happen when exports of different dates are joined. The records can't say
 which row is true, so the run is refused, with a line for each such stay. Remove the wrong rows.
@@ -292,9 +295,11 @@ Checked at run time, whenever a record is read or made: an id or a year's name i
 isn't before its move-in, a reason has a move-out, no limit is negative and a milestone is at least a
 month.
 
-Reading, printing, the refusals' messages and the exit codes are tested by examples. One publication file is
-cut at every byte, and has each of its bits changed. A script adds the library to a new project and runs
-the example above. A report on 200,000 people, with 1.8 million records, took under two seconds and about
-800 MB, as did `--show programs`. Publishing a year for them, or reading two back with a million
-corrections, took under three seconds. At that size, each published year adds 30 to 60 MB to the file, and
-up to 1.5 seconds to a run.
+Reading, printing, the refusals' messages and the exit codes are tested by examples. Drawn extra columns are
+tested to change no record or bad row's message. One publication file is cut at every byte, and has each of
+its bits changed. A script adds the library to a new project and runs the example above.
+
+A report on 200,000 people, with 1.8 million records, took under two seconds and about 800 MB, as did
+`--show programs`. Publishing a year for them, or reading two back with a million corrections, took under
+three seconds. At that size, each published year adds 30 to 60 MB to the file, and up to 1.5 seconds to a
+run.

@@ -148,3 +148,13 @@ expect check_ins("person,program,date, date\n") fails csv.ParseError {
   line: 1,
   kind: :duplicate_column,
 }
+
+test "a row that's cut short or badly quoted is refused" {
+  (row, kind) = each(
+    ("p1,flats,2025-03-01", csv.ErrorKind.wrong_cell_count),
+    ("p1,flats,2025-03-01,\"cut", csv.ErrorKind.unclosed_quote),
+    ("p1,flats,2025-03-01,\"a\"b", csv.ErrorKind.text_after_quote),
+  )
+  text = "person,program,date,notes\n{row}{each("", "\n")}"
+  expect check_ins(text) fails csv.ParseError(error) and error == csv.ParseError { line: 2, kind }
+}
