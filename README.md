@@ -161,6 +161,12 @@ reached a milestone, they aren't judged against it again. [NOTES.md](NOTES.md) h
   the correction can be missed. When you correct a row, remove the old one.
 - **A stay that's rebooked for the same day looks like an old copy of the cancelled booking.** Until it has
   a check-in or a move-out, it counts only if staff remove the cancelled row.
+- **A planned move-out becomes evidence on its day.** So a twelve-month lease that nobody looked at again
+  gives 365 nights and both milestones. Leave `move_out` empty until the person has really left.
+- **The stay that ended last sets the gap, even during another's longer gap.** With the example's
+  definitions, one respite night at the start of a hospital gap cuts the limit from 60 nights to 7, and can
+  lose a milestone. So can a check-in on another program's open stay. Record the reason on the stay that
+  the person left last.
 - **A check-in says that the person is still in that stay.** So it confirms the nights before it, however
   long the silence. Don't enter a follow-up after they've left as a check-in.
 - **A later stay in the same program stops an open stay's check-ins.** Once the later stay has ended, they

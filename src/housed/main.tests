@@ -719,3 +719,25 @@ test "a bad row under repeated columns, or a needed column that's repeated, is r
     expect run_command(arguments) == refusal("stays.csv: two columns have the same name, on line 1")
   })
 }
+
+test "a planned move-out becomes evidence on its day" with scenarios {
+  with_example(() => {
+    write_stays(["a,flats,2025-01-01,2026-01-01,"])
+    expect year_as_of("2024/25", "2025-12-31") == ["0 0 0 90", "6 0 0 1 0", "12 0 0 1 0"]
+    expect year_as_of("2024/25", "2026-01-01") == ["1 90 0 0", "6 0 0 0 0", "12 0 0 0 0"]
+    expect year_as_of("2025/26", "2026-01-01") == ["1 275 0 0", "6 1 0 0 0", "12 1 0 0 0"]
+  })
+}
+
+test "a respite night cuts a hospital gap short, unless it has that reason too" with scenarios {
+  (reason, nights, outcomes) =
+    each(("", "1 215 0 0", "6 0 1 0 0"), ("hospital", "1 215 30 0", "6 1 0 0 0"))
+  with_example(() => {
+    write_stays([
+      "a,flats,2024-05-01,2024-08-01,hospital",
+      "a,respite,2024-08-01,2024-08-02,{reason}",
+      "a,flats,2024-09-01,2025-01-01,",
+    ])
+    expect year_as_of("2024/25", "2026-04-01")[..2] == [nights, outcomes]
+  })
+}
