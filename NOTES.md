@@ -1,12 +1,7 @@
 # Notes
 
 ## Open questions
-- **Which program gets a night that two programs' stays both confirm?** The ticket for `--show programs`
-  doesn't say, and none of its cases has one, but the example does: a17's flat begins nine nights before
-  the hostel stay ends. Crediting both would break rule 1, and the rows would add up to more than the
-  report. So for now it goes to the stay with the later move-in, as the likelier place for them to have
-  slept, and for move-ins on the same day, to the program whose name is first by its bytes. A funder may
-  then see fewer nights and people than their program's own records show. Is that the rule that they expect?
+None. For the questions in REVIEWS.md, today's answers stand.
 
 ## Rules that must always hold
 1. A person's night counts once, however many programs housed them, and in only one year.
@@ -74,6 +69,8 @@ one year.
   be valid CSV, with a cell for each column.
 - In the CSV listings, `until` is the day after the last night, and a cell that a spreadsheet could run
   as a formula gets a `'` before it.
+- It's settled that a night which two programs' stays confirm goes to the later move-in, and then to the
+  name that's first by its bytes.
 - Programs share out each night by the stays that confirm that night. So an open stay takes no night from
   another program after its last check-in, and a later check-in can move nights from one program to another.
 - Only nights and outcomes are corrected. If a spell's dates change and those don't, there's no correction,

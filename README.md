@@ -50,7 +50,7 @@ who moves is in both programs' rows, so a year's people can add up to more than 
 - **A night counts once, even if two programs' stays confirm it.** It goes to the stay with the later
   move-in, or if they began on the same day, to the program whose name is first by its bytes. So a respite
   stay takes its nights from the flat that's kept meanwhile, and a program can have fewer nights and people
-  than its own records show. [NOTES.md](NOTES.md) has this choice as an open question.
+  than its own records show. This rule is settled.
 - **This listing always comes from today's records,** like the unmatched check-ins. So a published year's
   rows include its corrections, and add up to its nights housed with those corrections made. Nights can
   also move between programs with no correction, so keep a copy of what you send to a funder.
