@@ -120,6 +120,18 @@ expect_text last <<'CSV'
 2025,from 2025-12-13,1,19
 CSV
 
+# One person has 84,000 cancelled bookings, each with an open copy, in files that repeat a column.
+# Only the 84 from 2025 have a check-in, and each month's are a spell with 12 nights bridged.
+awk -F, 'NR == 1 { print "id," $0 ",id"; print "id,person,program,date,id" > "rebooked.csv" }
+  $2 == "shelter" {
+    print NR ",often,shelter," $3 "," $3 ",,1"
+    print NR ",often,shelter," $3 ",,,2"
+    if ($3 ~ /^2025/) print NR ",often,shelter," $3 ",3" > "rebooked.csv"
+  }' stays.csv > cancelled.csv
+"$PROGRAM" definitions.json cancelled.csv rebooked.csv --as-of 2026-01-01 > report
+expect_row '2024 0 0 0 0'
+expect_row '2025 0 0 144 365'
+
 # Now all 200,000 have a corrected stay, and the other has one stay with 84,000 move-outs. The refusal
 # has to name every one of them, however long that makes it.
 awk -F, '$2 == "hostel" { print $1 ",hostel," $3 ",2024-12-21," }
