@@ -13,8 +13,10 @@ pub spec fn check_ins_of(person: Str, check_ins: [CheckIn]) -> [CheckIn] {
 
 // One person's stays, without the rows that a move-out or a cancellation has made out of date.
 pub spec fn current_stays(stays: [Stay], check_ins: [CheckIn], as_of: Day) -> [Stay] {
-  left = stays.filter(stay => not is_open_copy(stay, stays, as_of))
-  left.filter(stay => not is_called_off(stay, left, check_ins, as_of))
+  claim every stay in result { stays.has(stay) }
+
+  kept = stays.filter(stay => not is_open_copy(stay, stays, as_of))
+  kept.filter(stay => not is_called_off(stay, kept, check_ins, as_of))
 }
 
 pub spec fn is_open_copy(stay: Stay, stays: [Stay], as_of: Day) -> Bool {

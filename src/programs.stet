@@ -26,6 +26,7 @@ pub fn Ledger.program_figures(self) -> List<ProgramFigures> {
       @periods[..at].has(row.period) and is_program_row_of(row, @people)
     }
 
+    // No program is missing from the periods so far.
     invariant every period in @periods[..at] { has_every_program(rows, @people, period) }
 
     invariant every i, period in @periods {
