@@ -18,7 +18,7 @@ data Options {
   published: cli.File?,   // the latest publication file
 } where show is none or publish is none, "--publish can't be used with --show"
 
-type Listing = report | spells | outcomes | unmatched | corrections | programs
+internal type Listing = report | spells | outcomes | unmatched | corrections | programs
 
 Options is cli.Cli {
   definitions as "DEFINITIONS"
