@@ -1,7 +1,11 @@
 // Untidy exports that are still accepted: stays that are listed more than once, cancelled bookings
 // and extra columns.
 import server/scenarios { write_file }
-import ./main { listed_rows, read_report, with_no_records, write_check_ins, write_stays }
+import ./main {
+  listed_rows, read_report, refusal, run_housed, with_no_records, write_check_ins, write_stays,
+}
+
+const empty_year: List<Text> = ["0 0 0 0", "6 0 0 0 0", "12 0 0 0 0"]
 
 test "stays in different programs don't clash" with scenarios {
   with_no_records(() => {
@@ -36,6 +40,21 @@ test "a cancelled booking and an open copy don't clash with a move-out" with sce
   })
 }
 
+test "an old copy's move-out ends a stay that was extended past the cut-off" with scenarios {
+  extended = "a,flats,2024-05-01,2026-09-01,"
+  with_no_records(() => {
+    write_stays([extended])
+    write_check_ins(["a,flats,2026-03-01"])
+    expect read_report().year("2024/25") == ["1 335 0 0", "6 1 0 0 0", "12 0 0 0 0"]
+    expect read_report().year("2025/26") == ["1 334 0 31", "6 0 0 0 0", "12 1 0 0 0"]
+
+    write_stays([extended, "a,flats,2024-05-01,2024-08-01,"])
+    expect read_report().year("2024/25") == ["1 92 0 0", "6 0 1 0 0", "12 0 1 0 0"]
+    expect read_report().year("2025/26") == empty_year
+    expect listed_rows(:unmatched) == ["a,flats,2026-03-01"]
+  })
+}
+
 // The third row was exported before the booking was cancelled.
 const cancelled_rows: List<Text> = [
   "a,hostel,2024-05-01,2024-08-01,",
@@ -43,8 +62,6 @@ const cancelled_rows: List<Text> = [
   "a,flats,2024-08-08,,",
   "a,hostel,2024-08-15,2024-12-01,",
 ]
-
-const empty_year: List<Text> = ["0 0 0 0", "6 0 0 0 0", "12 0 0 0 0"]
 
 test "an open copy of a cancelled booking bridges no gap, and earns no milestone" with scenarios {
   planned = each("", "2026-08-08")
@@ -113,5 +130,17 @@ test "extra columns may have the same name" with scenarios {
     )
     write_check_ins([])
     expect listed_rows(:programs) == ["2024/25,flats,1,31"]
+  })
+}
+
+test "a row is skipped as blank only if all of its needed cells are empty" with scenarios {
+  numbered =
+    "row,person,program,move_in,move_out,reason\n1,a,flats,2024-05-01,2024-06-01,\n2,,,,,\n"
+  with_no_records(() => {
+    write_file("stays.csv", numbered)
+    expect listed_rows(:programs) == ["2024/25,flats,1,31"]
+
+    write_file("stays.csv", numbered + "3,,,,,moved\n")
+    expect run_housed() == refusal("stays.csv: person: can't be blank, on line 4")
   })
 }

@@ -73,6 +73,17 @@ test "programs are in order of date and then of bytes, even outside the years" w
   })
 }
 
+test "ids that differ only in case are different people, and different programs" with scenarios {
+  with_no_records(() => {
+    write_stays([
+      "a,flats,2024-05-01,2024-06-01,",
+      "A,flats,2024-05-01,2024-06-01,",
+      "a,Flats,2024-05-01,2024-05-11,",
+    ])
+    expect listed_rows(:programs) == ["2024/25,Flats,1,10", "2024/25,flats,2,52"]
+  })
+}
+
 test "a published year's programs include its corrections" with scenarios {
   with_no_records(() => {
     publish_a_single_stay()
@@ -84,5 +95,15 @@ test "a published year's programs include its corrections" with scenarios {
     expect report.lines.has("2024/25 1 212 0 0") and report.lines.has("2024/25 (new) 0 -61 0 0")
     expect run_housed("--show programs --published ONE", as_of: "2025-06-29")
       == refusal("ONE: the cut-off is before 2025-06-30, which is the latest publication's")
+  })
+}
+
+test "a published year's nights can move to another program with no correction" with scenarios {
+  with_no_records(() => {
+    publish_a_single_stay()
+    write_stays(["a,hostel,2024-09-01,2025-06-01,"])
+    expect read_report("--published ONE", as_of: "2025-06-30").lines.has("Corrections: none")
+    expect listed_rows(:programs, "--published ONE", as_of: "2025-06-30")
+      == ["2024/25,hostel,1,212", "2025/26,hostel,1,61"]
   })
 }

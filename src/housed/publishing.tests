@@ -34,6 +34,14 @@ test "the order of the records doesn't change a publication file" with scenarios
   })
 }
 
+// The checksum covers every byte, so this notices any change to the format.
+test "a publication file is written as it always has been" with scenarios {
+  with_no_records(() => {
+    publish_a_single_stay()
+    expect read_file("ONE") is some(one) and one.ends_with("\ncrc64 d162dbe0efae70ab\n")
+  })
+}
+
 fn first_corrections(reported_in: Str) -> List<Text> {
   [
     "a17,2024/25,{reported_in},nights_housed,214,335",
@@ -179,5 +187,21 @@ test "corrections that net to zero still have their rows" with scenarios {
       "b,2024/25,(new),nights_housed,0,212",
       "b,2024/25,(new),6_months,,reached",
     ]
+  })
+}
+
+test "an id that needs quotes has its whole row quoted only while the correction is new"
+    with scenarios {
+  with_no_records(() => {
+    publish_a_single_stay()
+    write_stays(["a,flats,2024-09-02,2025-06-01,", `"b, 2",flats,2025-03-31,2025-04-02,`])
+    expect listed_rows(:corrections, "--published ONE", as_of: "2025-06-30") == [
+      "a,2024/25,(new),nights_housed,212,211",
+      `"b, 2","2024/25","(new)","nights_housed","0","1"`,
+    ]
+
+    publish_two()
+    expect listed_rows(:corrections, "--published TWO")
+      == ["a,2024/25,2025/26,nights_housed,212,211", `"b, 2",2024/25,2025/26,nights_housed,0,1`]
   })
 }

@@ -1,4 +1,4 @@
-// Everything that the command refuses.
+// Runs that the command refuses.
 import server/scenarios { CommandResult, read_file, run_command, write_file }
 import ./main {
   Listing, change_definitions, definitions_file, publish_one, publish_two, read_report, refusal,
@@ -136,6 +136,21 @@ test "every clashing stay has one line, in order, with each of its move-outs onc
   })
 }
 
+test "clashes are in order of their ids' bytes, so p10's comes before p9's" with scenarios {
+  problem =
+    "has more than one move-out for the stay in flats from 2024-05-01: 2024-06-01, 2024-07-01"
+  with_no_records(() => {
+    write_stays([
+      "p9,flats,2024-05-01,2024-06-01,",
+      "p9,flats,2024-05-01,2024-07-01,",
+      "p10,flats,2024-05-01,2024-06-01,",
+      "p10,flats,2024-05-01,2024-07-01,",
+    ])
+    expect run_housed()
+      == refusals(["stays.csv: person p10 {problem}", "stays.csv: person p9 {problem}"])
+  })
+}
+
 test "a space around an id hides no clash, and a line break in one starts no line" with scenarios {
   with_no_records(() => {
     write_stays([
@@ -175,6 +190,15 @@ test "a year that's out of turn or isn't over can't be published" with scenarios
       == refusal("the year 2024/25 has already been published")
     expect run_housed("--published ONE", as_of: "2025-04-29")
       == refusal("ONE: the cut-off is before 2025-04-30, which is the latest publication's")
+  })
+}
+
+test "a file that was published as of a mistyped year refuses every earlier cut-off"
+    with scenarios {
+  with_example(() => {
+    publish_one(as_of: "2062-04-30")
+    expect run_housed("--published ONE")
+      == refusal("ONE: the cut-off is before 2062-04-30, which is the latest publication's")
   })
 }
 

@@ -1,8 +1,8 @@
 // The report and the audit trail, in runs with no publication file.
 import server/scenarios { write_file }
 import ./main {
-  definitions_file, listed_rows, printed, read_report, with_example, with_no_records,
-  write_check_ins, write_stays,
+  change_definitions, definitions_file, listed_rows, printed, read_report, with_example,
+  with_no_records, write_check_ins, write_stays,
 }
 
 const report_file: [u8] = embed "../../example/report.txt"
@@ -68,5 +68,35 @@ test "a respite night cuts a hospital gap short, unless it has that reason too" 
       "a,flats,2024-09-01,2025-01-01,",
     ])
     expect read_report().year("2024/25")[..2] == [nights, outcomes]
+  })
+}
+
+test "a check-in on another program's open stay cuts a hospital gap short" with scenarios {
+  with_no_records(() => {
+    write_stays([
+      "a,flats,2024-05-01,2024-08-01,hospital",
+      "a,flats,2024-09-01,2025-01-01,",
+      "a,support,2024-06-01,,",
+    ])
+    expect listed_rows(:spells) == ["a,2024/25,2024-05-01,2024-05-01,2025-01-01,214,31"]
+
+    write_check_ins(["a,support,2024-08-05"])
+    expect read_report().year("2024/25")[1..] == ["6 0 1 0 0", "12 0 1 0 0"]
+    expect listed_rows(:spells) == [
+      "a,2024/25,2024-05-01,2024-05-01,2024-08-05,96,0",
+      "a,2024/25,2024-09-01,2024-09-01,2025-01-01,122,0",
+    ]
+  })
+}
+
+test "a spell with an open stay can be lost while its gap could still be bridged" with scenarios {
+  in_hospital = "a,flats,2025-01-01,2025-03-01,hospital"
+  with_no_records(() => {
+    change_definitions(`"lost_after_days": 90`, `"lost_after_days": 30`)
+    write_stays([in_hospital])
+    expect read_report(as_of: "2025-04-10").year("2024/25")[1..] == ["6 0 0 0 1", "12 0 0 0 1"]
+
+    write_stays([in_hospital, "a,hostel,2025-01-01,,"])
+    expect read_report(as_of: "2025-04-10").year("2024/25")[1..] == ["6 0 0 1 0", "12 0 0 1 0"]
   })
 }
