@@ -1,9 +1,12 @@
 // A slow model of publishing. It keeps no figures and no corrections. It keeps the records of each
 // run that published a year, and works everything out from those again. It calls none of the
 // library's code, and imports only the types of its answers.
-import housed { Correction, Figure, Figures, NetChange, NetNights, Tally, Value }
-import ./rules { Person, Span, everyone_in, figures, findings, milestones, spans }
-import ./worlds { World, people }
+import housed {
+  Correction, Figure, Figures, Finding, NetChange, NetNights, PublishedYear, SpellPart, Tally,
+  Value,
+}
+import ./rules { Person, Span, everyone_in, figures, findings, milestones, spans, spell_part }
+import ./worlds { World, people, to_date }
 
 // One run's records, and what the model makes of them.
 pub data Edition { world: World, everyone: List<Person> }
@@ -14,7 +17,66 @@ pub fn years_of(world: World) -> List<Span> {
   spans(world).filter(span => span.period.year is not none)
 }
 
-pub fn Edition.row(self, who: [Person], year: Span) -> Figures {
+// `published` has the run that published each of the first years, and `now` is a later run.
+pub data Timeline { years: List<Span>, published: List<Edition>, now: Edition }
+
+// The run whose answers are reported for a span.
+fn Timeline.source_of(self, span: Span) -> read Edition {
+  at = @years.find_where(year => year.period == span.period) else return @now
+  @published.get(at) else @now
+}
+
+pub fn Timeline.report(self) -> List<Figures> {
+  spans(@now.world).filter_map(span => {
+    source = @source_of(span)
+    figures(source.world, source.everyone, span)
+  })
+}
+
+pub fn Timeline.findings(self) -> List<Finding> {
+  spans(@now.world).flat_map(span => {
+    source = @source_of(span)
+    milestones(@now.world).flat_map(months => findings(source.world, source.everyone, span, months))
+  })
+}
+
+pub fn Timeline.spell_parts(self) -> List<SpellPart> {
+  var parts = people.map(_ => List<SpellPart>())
+  for span in spans(@now.world) {
+    for at, person in @source_of(span).everyone {
+      parts[at].append(person.runs.filter_map(run => spell_part(person, run, span)))
+    }
+  }
+
+  parts.flat_map(own => own)
+}
+
+pub fn Timeline.published_years(self) -> List<PublishedYear> {
+  List.filled_by(@published.size, at => PublishedYear {
+    name: @years[at].name(),
+    as_of: to_date(@published[at].world.as_of),
+  })
+}
+
+// Every correction, and what they net to.
+pub fn Timeline.changes(self) -> (List<Correction>, List<NetChange>) {
+  var all_found = List<Correction>(), net_changes = List<NetChange>()
+  for at, before in @published {
+    next = at + 1
+    after = @published.get(next) else @now
+    reported_in: Text? = if next < @published.size { @years[next].name() } else { none }
+    for year in @years[..next] {
+      found = corrections(before, after, year, reported_in)
+      change = net_change(before.row(before.everyone, year), after.row(after.everyone, year), found)
+      if change is some(net) { net_changes.push(net) }
+      all_found.extend(found)
+    }
+  }
+
+  (all_found, net_changes)
+}
+
+fn Edition.row(self, who: [Person], year: Span) -> Figures {
   figures(@world, who, year) else panic("a year always has a row")
 }
 
@@ -37,7 +99,7 @@ fn Edition.values(self, at: Size, year: Span) -> List<(Figure, Value)> {
 
 // Each publication brings all the earlier years up to date, so a run's corrections are where it
 // differs from the run that published last.
-pub fn corrections(
+fn corrections(
   before: Edition,
   after: Edition,
   year: Span,
@@ -58,7 +120,7 @@ pub fn corrections(
 }
 
 // Subtracts one run's row from the other's. `found` only decides which rows there are.
-pub fn net_change(was: Figures, now: Figures, found: [Correction]) -> NetChange? {
+fn net_change(was: Figures, now: Figures, found: [Correction]) -> NetChange? {
   first = try found.first()
   var tallies = List<Tally>()
   for at, tally in now.milestones {
