@@ -1,16 +1,4 @@
-import ./src/helpers { closed_stay, date, open_stay, seen, usual_gaps, year }
-
-fn two_years() -> Definitions {
-  Definitions {
-    years: [year("2024", "2024-01-01", "2024-12-31"), year("2025", "2025-01-01", "2025-12-31")],
-    gaps: usual_gaps(),
-    lost_after_days: 90,
-  }
-}
-
-fn ledger_of(all_stays: [Stay], check_ins: [CheckIn] = []) -> Ledger {
-  Ledger(two_years(), all_stays, check_ins, date("2026-02-01"))
-}
+import ./src/helpers { closed_stay, date, ledger_of, open_stay, seen, two_years }
 
 test "a spell is cut at the year's end, and its bridged gap adds no nights" {
   report = ledger_of([
@@ -100,7 +88,7 @@ test "a milestone that was reached before the first year isn't claimed in it" {
 
 test "each milestone is reported once, shortest first" {
   definitions = Definitions { ..two_years(), milestone_months: [12, 3, 12] }
-  report = Ledger(definitions, [], [], date("2026-02-01")).report()
+  report = ledger_of([], definitions: definitions).report()
   expect report[0].milestones.map(tally => tally.months) == [3, 12]
 }
 
@@ -120,7 +108,7 @@ test "records may run to both ends of the calendar" {
     closed_stay("0000-01-01", "9999-12-31"),
     Stay { ..open_stay("9999-12-31"), person: "p2" },
   ]
-  ledger = Ledger(two_years(), all_stays, [], date("9999-12-31"))
+  ledger = ledger_of(all_stays, as_of: "9999-12-31")
   expect ledger.report().sum(figures => figures.nights_housed) == 3_652_424
   expect ledger.program_figures().sum(figures => figures.nights_housed) == 3_652_424
   expect ledger.spell_parts().size == 5
@@ -149,7 +137,7 @@ test "an open stay's move-out can overturn a later spell's failure" {
     ("2025-06-01", Outcome.fell_short),
     ("2025-09-01", Outcome.reached),
   )
-  expect outcomes_of(Ledger(two_years(), rows, [], date(as_of))) == [outcome]
+  expect outcomes_of(ledger_of(rows, as_of: as_of)) == [outcome]
 }
 
 test "an eviction is lost contact if another stay in its spell was never closed" {

@@ -1,14 +1,9 @@
-import ./src/helpers { closed_stay, date, open_stay, seen, usual_gaps, year }
+import ./src/helpers { closed_stay, date, ledger_of, open_stay, seen, two_years }
 import ./housed { CheckIn, Definitions, Stay }
 
-fn ledger_of(stays: [Stay], check_ins: [CheckIn] = [], as_of: Str = "2026-01-01") -> Ledger {
-  definitions = Definitions {
-    years: [year("2025", "2025-01-01", "2025-12-31")],
-    gaps: usual_gaps(),
-    lost_after_days: 90,
-  }
-
-  Ledger(definitions, stays, check_ins, date(as_of))
+// With a single year, the tables are short.
+fn ledger_for_2025(stays: [Stay], check_ins: [CheckIn] = [], as_of: Str = "2026-01-01") -> Ledger {
+  ledger_of(stays, check_ins, as_of, Definitions { ..two_years(), years: two_years().years[1..] })
 }
 
 fn for_people(count: Size, prefix: Str, stay: Stay) -> List<Stay> {
@@ -22,7 +17,7 @@ test "each figure is under its own heading" {
     + for_people(2, "short", closed_stay("2025-01-01", "2025-01-11"))
     + for_people(4, "lost", open_stay("2025-01-01"))
     + for_people(5, "recent", open_stay("2025-12-22"))
-  expect report(ledger_of(stays)).lines() == [
+  expect report(ledger_for_2025(stays)).lines() == [
     "As of 2026-01-01",
     "",
     "Year  People housed  Nights housed  Nights bridged  Nights unconfirmed",
@@ -34,7 +29,8 @@ test "each figure is under its own heading" {
 }
 
 test "every unmatched check-in is counted and listed, in order of date" {
-  ledger = ledger_of([], [seen("2025-03-01"), seen("2025-02-01", "rooms"), seen("2025-03-01")])
+  ledger =
+    ledger_for_2025([], [seen("2025-03-01"), seen("2025-02-01", "rooms"), seen("2025-03-01")])
   expect report(ledger)
     .ends_with("\nCheck-ins that fell in no stay, and weren't used as evidence: 3\n")
   expect unmatched(ledger).lines()[1..]
@@ -43,12 +39,12 @@ test "every unmatched check-in is counted and listed, in order of date" {
 
 // The writer for spreadsheets quotes this whole row, which changes nothing for a reader.
 test "a milestone's date is left empty if it's past the end of the calendar" {
-  expect outcomes(ledger_of([open_stay("9999-12-01")], as_of: "9999-12-31")).lines()[1..]
+  expect outcomes(ledger_for_2025([open_stay("9999-12-01")], as_of: "9999-12-31")).lines()[1..]
     == [`"p1","(from 2026-01-01)","6","too_recent","9999-12-01","","9999-12-01"`]
 }
 
 fn corrected(before: [Stay], after: [Stay], check_ins: [CheckIn] = []) -> Ledger {
-  ledger_of(after, check_ins).with_published(ledger_of(before).publish("2025"))
+  ledger_for_2025(after, check_ins).with_published(ledger_for_2025(before).publish("2025"))
 }
 
 test "each net change is under its own heading, before the unmatched check-ins" {
@@ -119,5 +115,6 @@ test "a line break in a published year's name starts no line" {
 test "a program's name can't run as a formula, and its nights have no commas" {
   stays = for_people(3, "housed", closed_stay("2025-01-01", "2026-01-01"))
     + [closed_stay("2025-01-01", "2025-01-03", "=1+1")]
-  expect programs(ledger_of(stays)).lines()[1..] == [`"2025","'=1+1","1","2"`, "2025,flats,3,1095"]
+  expect programs(ledger_for_2025(stays)).lines()[1..]
+    == [`"2025","'=1+1","1","2"`, "2025,flats,3,1095"]
 }

@@ -1,10 +1,6 @@
-import ./helpers { closed_stretch, day }
+import ./helpers { closed, day, open }
 import ./nights
 import ./stays { Stretch }
-
-fn closed(from: Str, until: Str) -> Stretch { closed_stretch(day(from), day(until)) }
-
-fn open(from: Str, until: Str) -> Stretch { Stretch { ..closed(from, until), is_open: true } }
 
 // The six-month outcome that a calendar year reports.
 fn outcome_in(year: Int, stretches: [Stretch], as_of: Str = "2027-12-31") -> Outcome? {

@@ -1,22 +1,10 @@
 // Publishes years through the library, as another project would.
 import housed {
-  CheckIn, Correction, Definitions, GapRules, Ledger, Mismatch, Publications, PublishedYear, Stay,
+  Correction, Definitions, GapRules, Ledger, Mismatch, Publications, PublishedYear, Stay,
 }
 import housed/input
 import housed/output
-import ./helpers { closed_stay, date, open_stay, seen, usual_gaps, year }
-
-fn two_years() -> Definitions {
-  Definitions {
-    years: [year("2024", "2024-01-01", "2024-12-31"), year("2025", "2025-01-01", "2025-12-31")],
-    gaps: usual_gaps(),
-    lost_after_days: 90,
-  }
-}
-
-fn ledger_of(stays: [Stay], check_ins: [CheckIn] = [], as_of: Str = "2026-02-01") -> Ledger {
-  Ledger(two_years(), stays, check_ins, date(as_of))
-}
+import ./helpers { closed_stay, date, ledger_of, open_stay, seen, two_years, year }
 
 test "a published year keeps its rows when late evidence arrives, and the others are restated" {
   stays = [open_stay("2023-12-01")]
@@ -69,7 +57,7 @@ test "a run can't have an earlier cut-off than the latest publication" {
   expect ledger_of([], as_of: "2026-02-01").with_published(two) succeeds
 }
 
-fn ledger_by(definitions: Definitions) -> Ledger { Ledger(definitions, [], [], date("2026-02-01")) }
+fn ledger_by(definitions: Definitions) -> Ledger { ledger_of([], definitions: definitions) }
 
 fn mismatch(definitions: Definitions, published: Publications) -> Mismatch? {
   _ = ledger_by(definitions).with_published(published) catch Mismatch(found) { return found }

@@ -1,13 +1,7 @@
-import ./helpers { closed_stay, closed_stretch, day, open_stay, seen, usual_gaps }
+import ./helpers { closed, closed_stay, day, open, open_stay, seen, usual_gaps }
 
 fn at_midyear(stays: [Stay], check_ins: [CheckIn] = []) -> Confirmed {
   confirm(stays, check_ins, usual_gaps(), day("2025-06-30"))
-}
-
-fn open(from: Str, until: Str) -> Stretch { Stretch { ..closed(from, until), is_open: true } }
-
-fn closed(from: Str, until: Str, max_gap: Count = 7) -> Stretch {
-  closed_stretch(day(from), day(until), max_gap)
 }
 
 test "an open stay is confirmed up to its last check-in" {
