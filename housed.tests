@@ -20,11 +20,11 @@ test "two people on one night are two nights, but two programs are one" {
 }
 
 test "one person's check-in is no evidence for another" {
-  stray = CheckIn { ..seen("2025-08-01"), person: "p2" }
-  ledger = ledger_of([open_stay("2025-01-01")], [stray])
+  check_in = CheckIn { ..seen("2025-08-01"), person: "p2" }
+  ledger = ledger_of([open_stay("2025-01-01")], [check_in])
   expect ledger.report()[1].milestones
     == [Tally { months: 6, reached: 0, fell_short: 0, lost_contact: 1, too_recent: 0 }]
-  expect ledger.unmatched_check_ins() == [stray]
+  expect ledger.unmatched_check_ins() == [check_in]
 }
 
 test "nights since the last check-in are kept apart, even outside the years" {

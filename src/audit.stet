@@ -18,7 +18,7 @@ pub proof fn nights_match_the_records(
       and has_evidence(stays, check_ins, night + 1, as_of)
   }
 
-  // No night of a finished stay is lost.
+  // No night of a closed stay is lost.
   claim every stay in stays {
     if includes(stay, night) and is_between(stay.move_out, night, as_of) {
       is_housed(history.stretches, night)
@@ -118,7 +118,7 @@ pub proof fn nothing_rests_on_a_cancelled_booking(
   }
 }
 
-// No check-in is said to fall in no stay if it was made during a finished one in its program.
+// No check-in is said to fall in no stay if it was made during a closed one in its program.
 pub proof fn unmatched_check_ins_match_the_records(
   history: History,
   stays: [Stay],
@@ -127,11 +127,11 @@ pub proof fn unmatched_check_ins_match_the_records(
   as_of: Day,
 ) {
   require history.rests_on(stays, check_ins, gaps, as_of)
-  claim every stray in history.unmatched {
+  claim every check_in in history.unmatched {
     every stay in stays {
-      not (stay.program == stray.program
-        and includes(stay, stray.date.day_number())
-        and is_between(stay.move_out, stray.date.day_number(), as_of))
+      not (stay.program == check_in.program
+        and includes(stay, check_in.date.day_number())
+        and is_between(stay.move_out, check_in.date.day_number(), as_of))
     }
   }
 }

@@ -4,7 +4,7 @@ part lemmas/clashes
 import time { Date }
 import ./calendar { Day }
 import ./evidence { has_clash }
-import ./stays { Stay, has_begun, left_on }
+import ./stays { Stay, counts_as_stay, left_on }
 
 // One stay, and each of its move-outs up to the cut-off, earliest first.
 pub data Clash { person: Text, program: Text, move_in: Date, move_outs: List<Date> }
@@ -39,7 +39,7 @@ pub fn find(listed: [Stay], as_of: Day) -> List<Clash> {
 
 // A cancelled booking has none, and nor has a stay that's open at the cut-off.
 fn ending_of(stay: Stay, as_of: Day) -> Ending? {
-  if not has_begun(stay, as_of) { return none }
+  if not counts_as_stay(stay, as_of) { return none }
   ((stay.person[..], stay.program[..], stay.move_in.day_number()), try left_on(stay, as_of))
 }
 

@@ -88,7 +88,7 @@ pub spec fn is_backed(
   as_of: Day,
 ) -> Bool {
   is_stretch_of(stretch, stay, gaps, as_of)
-    and has_last_stray(stretch, stay, stays, check_ins, as_of)
+    and has_last_unmatched(stretch, stay, stays, check_ins, as_of)
     and (not stretch.is_open or stretch.until == stretch.from or any check_in in check_ins {
       falls_in(check_in, stay, stays, as_of) and check_in.date.day_number() == stretch.until
     })
@@ -104,7 +104,7 @@ pub spec fn is_all_of(
   as_of: Day,
 ) -> Bool {
   is_stretch_of(stretch, stay, gaps, as_of)
-    and has_last_stray(stretch, stay, stays, check_ins, as_of)
+    and has_last_unmatched(stretch, stay, stays, check_ins, as_of)
     and every check_in in check_ins {
       if falls_in(check_in, stay, stays, as_of) { check_in.date.day_number() <= stretch.until }
     }
@@ -168,7 +168,7 @@ pub spec fn is_unmatched(check_in: CheckIn, stays: [Stay], as_of: Day) -> Bool {
 }
 
 // Only an open stretch has one: the last unmatched check-in in its program since it began.
-spec fn has_last_stray(
+spec fn has_last_unmatched(
   stretch: Stretch,
   stay: Stay,
   stays: [Stay],
@@ -176,18 +176,18 @@ spec fn has_last_stray(
   as_of: Day,
 ) -> Bool {
   (every check_in in check_ins {
-    if stretch.is_open and is_stray_after(check_in, stay, stays, as_of) {
-      stretch.last_stray is some(day) and check_in.date.day_number() <= day
+    if stretch.is_open and is_unmatched_after(check_in, stay, stays, as_of) {
+      stretch.last_unmatched is some(day) and check_in.date.day_number() <= day
     }
   })
-    and (stretch.last_stray is none
+    and (stretch.last_unmatched is none
       or (stretch.is_open and any check_in in check_ins {
-        is_stray_after(check_in, stay, stays, as_of)
-          and stretch.last_stray == check_in.date.day_number()
+        is_unmatched_after(check_in, stay, stays, as_of)
+          and stretch.last_unmatched == check_in.date.day_number()
       }))
 }
 
-spec fn is_stray_after(check_in: CheckIn, stay: Stay, stays: [Stay], as_of: Day) -> Bool {
+spec fn is_unmatched_after(check_in: CheckIn, stay: Stay, stays: [Stay], as_of: Day) -> Bool {
   check_in.program == stay.program
     and check_in.date.day_number() >= stay.move_in.day_number()
     and is_unmatched(check_in, stays, as_of)

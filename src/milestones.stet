@@ -126,7 +126,7 @@ spec fn is_unfinished(spell: Spell, cutoff: Cutoff) -> Bool {
   if not spell.has_open_stay { return silence < spell.max_gap }
 
   silence <= cutoff.lost_after_days or any stretch in spell.stretches {
-    stretch.last_stray is some(seen) and cutoff.as_of - seen <= cutoff.lost_after_days
+    stretch.last_unmatched is some(seen) and cutoff.as_of - seen <= cutoff.lost_after_days
   }
 }
 
@@ -170,7 +170,9 @@ fn may_go_on(spell: Spell, cutoff: Cutoff) -> Bool {
 
   // An unmatched check-in confirms no night, but it may be for an open stay in its program.
   cutoff.is_recent(spell.until)
-    or spell.stretches.any(stretch => stretch.last_stray is some(seen) and cutoff.is_recent(seen))
+    or spell.stretches.any(
+      stretch => stretch.last_unmatched is some(seen) and cutoff.is_recent(seen)
+    )
 }
 
 fn Cutoff.is_recent(self, day: Day) -> Bool { @as_of - day <= @lost_after_days }

@@ -61,7 +61,8 @@ pub data Stretch {
   until: Day,
   max_gap: Count,
   is_open: Bool,
-  last_stray: Day? = none,  // If it's open, its program's last unmatched check-in since it began.
+  // If it's open, this is its program's last unmatched check-in since it began.
+  last_unmatched: Day? = none,
 } where from <= until
 
 pub data Confirmed {
@@ -74,10 +75,10 @@ pub data Confirmed {
 fn without_open_copies(stays: [Stay], as_of: Day) -> List<Stay> {
   claim result == stays.filter(stay => not is_open_copy(stay, stays, as_of))
 
-  var finished = Set<(Text, Day)>()
+  var closed = Set<(Text, Day)>()
   for at, stay in stays {
     invariant every key: (Text, Day) {
-      finished.has(key) == any done in stays[..at] {
+      closed.has(key) == any done in stays[..at] {
         is_counted(done, as_of)
           and is_closed(done, as_of)
           and done.program == key.0
@@ -85,18 +86,18 @@ fn without_open_copies(stays: [Stay], as_of: Day) -> List<Stay> {
       }
     }
 
-    if has_begun(stay, as_of) and left_on(stay, as_of) is not none {
-      finished.add((stay.program, stay.move_in.day_number()))
+    if counts_as_stay(stay, as_of) and left_on(stay, as_of) is not none {
+      closed.add((stay.program, stay.move_in.day_number()))
     }
   }
 
   prove every stay in stays {
     is_open_copy(stay, stays, as_of)
-      == (not is_closed(stay, as_of) and finished.has((stay.program, stay.move_in.day_number())))
+      == (not is_closed(stay, as_of) and closed.has((stay.program, stay.move_in.day_number())))
   }
 
   stays.filter(stay => {
-    left_on(stay, as_of) is not none or not finished.has((stay.program, stay.move_in.day_number()))
+    left_on(stay, as_of) is not none or not closed.has((stay.program, stay.move_in.day_number()))
   })
 }
 
@@ -122,7 +123,7 @@ fn without_called_off(take stays: List<Stay>, check_ins: [CheckIn], as_of: Day) 
 
   if cancelled.is_empty() { return stays }
 
-  begun = in_sequence(stays, as_of)
+  sorted = in_sequence(stays, as_of)
   var visited = Set<(Text, Day)>()
   for done, check_in in check_ins {
     invariant every stay in stays {
@@ -131,9 +132,9 @@ fn without_called_off(take stays: List<Stay>, check_ins: [CheckIn], as_of: Day) 
           == any earlier in check_ins[..done] { falls_in(earlier, stay, stays, as_of) }
     }
 
-    proof finds_every_copy(begun, stays, check_in, as_of)
-    if check_in.date.day_number() <= as_of and latest_stay(begun, check_in) is some(at) {
-      visited.add((begun[at].program, begun[at].move_in.day_number()))
+    proof finds_every_copy(sorted, stays, check_in, as_of)
+    if check_in.date.day_number() <= as_of and latest_stay(sorted, check_in) is some(at) {
+      visited.add((sorted[at].program, sorted[at].move_in.day_number()))
     }
   }
 
@@ -156,33 +157,33 @@ pub fn confirm(listed: [Stay], check_ins: [CheckIn], gaps: GapRules, as_of: Day)
   }
 
   stays = without_called_off(without_open_copies(listed, as_of), check_ins, as_of)
-  begun = in_sequence(stays, as_of)
-  unmatched = find_unmatched(begun, check_ins, as_of)
-  proof same_stays_match(begun, stays, check_ins, as_of)
-  last_strays = last_in_each_program(unmatched)
+  sorted = in_sequence(stays, as_of)
+  unmatched = find_unmatched(sorted, check_ins, as_of)
+  proof same_stays_match(sorted, stays, check_ins, as_of)
+  last_unmatched = last_in_each_program(unmatched)
   var stretches = List<Stretch>()
-  for at, stay in begun {
+  for at, stay in sorted {
     invariant stretches.size == at
     invariant every i, made in stretches {
-      is_backed(made, begun[i], stays, check_ins, gaps, as_of)
+      is_backed(made, sorted[i], stays, check_ins, gaps, as_of)
     }
 
     var stretch = without_check_ins(stay, gaps, as_of)
-    if stretch.is_open and last_strays.get(stay.program) is some(day) and day >= stretch.from {
-      stretch.last_stray = day
+    if stretch.is_open and last_unmatched.get(stay.program) is some(day) and day >= stretch.from {
+      stretch.last_unmatched = day
     }
 
     stretches.push(stretch)
   }
 
   for done, check_in in check_ins {
-    invariant stretches.size == begun.size
+    invariant stretches.size == sorted.size
     invariant every i, stretch in stretches {
-      is_backed(stretch, begun[i], stays, check_ins, gaps, as_of)
+      is_backed(stretch, sorted[i], stays, check_ins, gaps, as_of)
     }
 
     invariant every earlier in check_ins[..done] {
-      if earlier.date.day_number() <= as_of and latest_stay(begun, earlier) is some(i) {
+      if earlier.date.day_number() <= as_of and latest_stay(sorted, earlier) is some(i) {
         i < stretches.size
           and (not stretches[i].is_open or earlier.date.day_number() <= stretches[i].until)
       }
@@ -191,23 +192,23 @@ pub fn confirm(listed: [Stay], check_ins: [CheckIn], gaps: GapRules, as_of: Day)
     day = check_in.date.day_number()
     if day > as_of { continue }
 
-    proof finds_its_stay(begun, stays, check_in, as_of)
-    if latest_stay(begun, check_in) is some(at) and stretches[at].is_open {
+    proof finds_its_stay(sorted, stays, check_in, as_of)
+    if latest_stay(sorted, check_in) is some(at) and stretches[at].is_open {
       stretches[at].until = max(stretches[at].until, day)
     }
   }
 
-  proof no_stay_is_cut_short(stretches, begun, stays, check_ins, gaps, as_of)
+  proof no_stay_is_cut_short(stretches, sorted, stays, check_ins, gaps, as_of)
   Confirmed { stretches, unmatched }
 }
 
-// The stays that had begun, in order of program and move-in.
+// The stays that count, in order of program and move-in.
 fn in_sequence(stays: [Stay], as_of: Day) -> List<Stay> {
   proved require every stay in stays { not is_open_copy(stay, stays, as_of) }
   claim is_sequence_of(result, stays, as_of)
 
   stays
-    .filter(stay => has_begun(stay, as_of))
+    .filter(stay => counts_as_stay(stay, as_of))
     .sorted_by(stay => (stay.program[..], stay.move_in.day_number()))
 }
 
@@ -217,9 +218,12 @@ pub fn left_on(stay: Stay, as_of: Day) -> Day? {
   if day <= as_of { day } else { none }
 }
 
-// Someone who left on the day that they came was never housed, so that stay mustn't bridge a gap.
-pub fn has_begun(stay: Stay, as_of: Day) -> Bool {
-  stay.move_in.day_number() <= as_of and stay.move_out != stay.move_in
+// A cancelled booking is recorded as a stay that ends on the day it began.
+fn is_cancelled(stay: Stay) -> Bool { stay.move_out == stay.move_in }
+
+// A cancelled booking housed nobody, so it mustn't bridge a gap.
+pub fn counts_as_stay(stay: Stay, as_of: Day) -> Bool {
+  stay.move_in.day_number() <= as_of and not is_cancelled(stay)
 }
 
 fn without_check_ins(stay: Stay, gaps: GapRules, as_of: Day) -> Stretch {
@@ -245,7 +249,7 @@ fn find_unmatched(sorted: [Stay], check_ins: [CheckIn], as_of: Day) -> List<Chec
     if day > as_of { continue }
 
     proof finds_its_stay(sorted, sorted, check_in, as_of)
-    proof finds_finished_stays(sorted, move_outs, sorted, check_in, as_of)
+    proof finds_closed_stays(sorted, move_outs, sorted, check_in, as_of)
     is_matched = latest_stay(sorted, check_in) is some(at)
       and (left_on(sorted[at], as_of) is none or day <= move_outs[at])
     if not is_matched { unmatched.push(check_in) }

@@ -42,12 +42,12 @@ test "a stay of no nights is left out" {
 
 test "a check-in outside every stay of its program confirms nothing" {
   stays = [open_stay("2025-02-01"), closed_stay("2025-01-01", "2025-01-10", "hostel")]
-  strays = [seen("2025-01-31"), seen("2025-01-11", "hostel"), seen("2025-03-01", "rooms")]
-  expect at_midyear(stays, strays)
-    == Confirmed { stretches: at_midyear(stays).stretches, unmatched: strays }
+  check_ins = [seen("2025-01-31"), seen("2025-01-11", "hostel"), seen("2025-03-01", "rooms")]
+  expect at_midyear(stays, check_ins)
+    == Confirmed { stretches: at_midyear(stays).stretches, unmatched: check_ins }
 }
 
-test "a check-in during a finished stay is matched, even after a shorter one inside it" {
+test "a check-in during a closed stay is matched, even after a shorter one inside it" {
   stays = [closed_stay("2025-01-01", "2025-06-01"), closed_stay("2025-03-01", "2025-03-05")]
   check_ins = [seen("2025-03-06"), seen("2025-06-01"), seen("2025-06-02")]
   expect at_midyear(stays, check_ins).unmatched == [seen("2025-06-02")]

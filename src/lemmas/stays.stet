@@ -71,7 +71,7 @@ proof fn finds_every_copy(sorted: [Stay], stays: [Stay], check_in: CheckIn, as_o
 }
 
 // One move-out tells whether it falls in any closed stay.
-proof fn finds_finished_stays(
+proof fn finds_closed_stays(
   sorted: [Stay],
   move_outs: [Int],
   stays: [Stay],
