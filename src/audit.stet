@@ -101,17 +101,10 @@ pub proof fn nothing_rests_on_a_cancelled_booking(
         or any check_in in check_ins { falls_in(check_in, stay, stays, as_of) })
   }
 
-  // Leaving out closed stays' open copies hides no cancellation, and moves no check-in.
-  spec kept = stays.filter(stay => not is_open_copy(stay, stays, as_of))
-  prove has_cancelled_booking(kept, stretch.program.value, stretch.from)
   spec current = current_stays(stays, check_ins, as_of)
   if current.first_where(stay => is_backed(stretch, stay, current, check_ins, gaps, as_of))
       is some(own) {
     prove stays.has(own)
-    prove every check_in in check_ins {
-      falls_in(check_in, own, kept, as_of) == falls_in(check_in, own, stays, as_of)
-    }
-
     prove is_closed(own, as_of)
       or any check_in in check_ins { falls_in(check_in, own, stays, as_of) }
     prove if is_closed(own, as_of) { is_between(own.move_out, stretch.from + 1, as_of) }

@@ -15,30 +15,42 @@ pub spec fn check_ins_of(person: Str, check_ins: [CheckIn]) -> [CheckIn] {
 pub spec fn current_stays(stays: [Stay], check_ins: [CheckIn], as_of: Day) -> [Stay] {
   claim every stay in result { stays.has(stay) }
 
-  kept = stays.filter(stay => not is_open_copy(stay, stays, as_of))
-  kept.filter(stay => not is_called_off(stay, kept, check_ins, as_of))
+  stays.filter(stay => not is_open_copy(stay, stays, check_ins, as_of))
 }
 
-pub spec fn is_open_copy(stay: Stay, stays: [Stay], as_of: Day) -> Bool {
-  not is_closed(stay, as_of) and any other in stays {
+spec fn is_open_copy(stay: Stay, stays: [Stay], check_ins: [CheckIn], as_of: Day) -> Bool {
+  not is_closed(stay, as_of)
+    and (is_copy_of_closed_stay(stay, stays, as_of)
+      or is_copy_of_cancelled_booking(stay, stays, check_ins, as_of))
+}
+
+pub spec fn is_copy_of_closed_stay(stay: Stay, stays: [Stay], as_of: Day) -> Bool {
+  any other in stays {
     is_counted(other, as_of)
       and is_closed(other, as_of)
-      and other.program == stay.program
-      and other.move_in.day_number() == stay.move_in.day_number()
+      and has_key(other, stay.program, stay.move_in.day_number())
   }
 }
 
-// The stay is an open copy of a cancelled booking, and no check-in shows that it was booked again.
-pub spec fn is_called_off(stay: Stay, stays: [Stay], check_ins: [CheckIn], as_of: Day) -> Bool {
-  not is_closed(stay, as_of)
-    and has_cancelled_booking(stays, stay.program, stay.move_in.day_number())
+// If a check-in falls in the stay, it's a new booking on the same day, and not a copy.
+pub spec fn is_copy_of_cancelled_booking(
+  stay: Stay,
+  stays: [Stay],
+  check_ins: [CheckIn],
+  as_of: Day,
+) -> Bool {
+  has_cancelled_booking(stays, stay.program, stay.move_in.day_number())
     and every check_in in check_ins { not falls_in(check_in, stay, stays, as_of) }
 }
 
 pub spec fn has_cancelled_booking(stays: [Stay], program: Str, day: Day) -> Bool {
   any stay in stays {
-    stay.program == program and stay.move_in.day_number() == day and stay.move_out == stay.move_in
+    has_key(stay, program, day) and stay.move_out == stay.move_in
   }
+}
+
+spec fn has_key(stay: Stay, program: Str, move_in: Day) -> Bool {
+  stay.program == program and stay.move_in.day_number() == move_in
 }
 
 // Some stay has two different move-outs by the cut-off, and neither is a cancelled booking.

@@ -6,7 +6,7 @@ import ./calendar { Day, Period }
 import ./credits { is_credited }
 import ./evidence {
   are_confirmed, current_stays, falls_in, has_cancelled_booking, has_clash, has_unknown_reason,
-  is_backed, is_closed, is_counted, is_open_copy, is_same_stay, is_unmatched,
+  is_backed, is_closed, is_counted, is_same_stay, is_unmatched,
 }
 import ./milestones { Cutoff, Months, reported_in }
 import ./nights { are_in_order, housed_between, is_housed }

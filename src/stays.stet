@@ -7,7 +7,8 @@ import time { Date }
 import ./calendar { Day, earliest_day }
 import ./evidence {
   are_confirmed, current_stays, falls_in, has_cancelled_booking, has_unknown_reason, is_all_of,
-  is_backed, is_called_off, is_closed, is_counted, is_open_copy, is_stretch_of, is_unmatched,
+  is_backed, is_closed, is_copy_of_cancelled_booking, is_copy_of_closed_stay, is_counted,
+  is_stretch_of, is_unmatched,
 }
 
 pub type Id = Text where not it.is_blank(), "can't be blank"
@@ -25,6 +26,11 @@ pub data Stay {
     reason is none or move_out is not none, "a stay with a reason needs a move_out"
 
 pub Stay is Csv
+
+// A program and a move-in. One person's rows with the same key are copies of one stay.
+type StayKey = (Str, Day)
+
+fn Stay.key(self) -> StayKey { (@program[..], @move_in.day_number()) }
 
 // A day on which a program saw that a person was still housed there.
 pub data CheckIn { person: Id, program: Id, date: Date }
@@ -70,78 +76,65 @@ pub data Confirmed {
   unmatched: List<CheckIn>,  // These fell in no stay, so they confirm no night.
 }
 
-// Leaves out each open stay that's also listed with its move-out, as happens when exports of
-// different dates are joined.
-fn without_open_copies(stays: [Stay], as_of: Day) -> List<Stay> {
-  claim result == stays.filter(stay => not is_open_copy(stay, stays, as_of))
+// Leaves out each open stay that's also listed with its move-out, or as a cancelled booking, as
+// happens when exports of different dates are joined.
+fn without_open_copies(stays: [Stay], check_ins: [CheckIn], as_of: Day) -> List<Stay> {
+  claim result == current_stays(stays, check_ins, as_of)
 
-  var closed = Set<(Text, Day)>()
-  for at, stay in stays {
-    invariant every key: (Text, Day) {
-      closed.has(key) == any done in stays[..at] {
-        is_counted(done, as_of)
-          and is_closed(done, as_of)
-          and done.program == key.0
-          and done.move_in.day_number() == key.1
-      }
-    }
-
-    if counts_as_stay(stay, as_of) and left_on(stay, as_of) is not none {
-      closed.add((stay.program, stay.move_in.day_number()))
-    }
-  }
-
-  prove every stay in stays {
-    is_open_copy(stay, stays, as_of)
-      == (not is_closed(stay, as_of) and closed.has((stay.program, stay.move_in.day_number())))
-  }
-
+  closed = closed_keys(stays, as_of)
+  cancelled = cancelled_keys(stays, check_ins, as_of)
   stays.filter(stay => {
-    left_on(stay, as_of) is not none or not closed.has((stay.program, stay.move_in.day_number()))
+    left_on(stay, as_of) is not none or not (closed.has(stay.key()) or cancelled.has(stay.key()))
   })
 }
 
-// Leaves out each open stay that's also listed as a cancelled booking. It's kept if a check-in
-// falls in it, since it was then a new booking on the same day.
-fn without_called_off(take stays: List<Stay>, check_ins: [CheckIn], as_of: Day) -> List<Stay> {
-  proved require every stay in stays { not is_open_copy(stay, stays, as_of) }
-  claim result == (old stays).filter(stay => not is_called_off(stay, old stays, check_ins, as_of))
-
-  var cancelled = Set<(Text, Day)>()
-  for at, stay in stays {
-    invariant every key: (Text, Day) {
-      cancelled.has(key) == has_cancelled_booking(stays[..at], key.0, key.1)
-    }
-
-    if stay.move_out == stay.move_in { cancelled.add((stay.program, stay.move_in.day_number())) }
+fn closed_keys(stays: [Stay], as_of: Day) -> Set<StayKey> {
+  claim every stay in stays {
+    is_closed(stay, as_of) or result.has(stay.key()) == is_copy_of_closed_stay(stay, stays, as_of)
   }
 
-  prove every stay in stays {
-    cancelled.has((stay.program, stay.move_in.day_number()))
-      == has_cancelled_booking(stays, stay.program, stay.move_in.day_number())
+  keys_where(stays, stay => counts_as_stay(stay, as_of) and left_on(stay, as_of) is not none)
+}
+
+// Leaves out a cancelled booking if a check-in falls in its open copy, since that was then a new
+// booking on the same day.
+fn cancelled_keys(stays: [Stay], check_ins: [CheckIn], as_of: Day) -> Set<StayKey> {
+  claim every stay in stays {
+    is_closed(stay, as_of)
+      or result.has(stay.key()) == is_copy_of_cancelled_booking(stay, stays, check_ins, as_of)
   }
 
-  if cancelled.is_empty() { return stays }
+  var cancelled = keys_where(stays, is_cancelled)
+  if cancelled.is_empty() { return cancelled }
 
   sorted = in_sequence(stays, as_of)
-  var visited = Set<(Text, Day)>()
   for done, check_in in check_ins {
     invariant every stay in stays {
       is_closed(stay, as_of)
-        or visited.has((stay.program, stay.move_in.day_number()))
-          == any earlier in check_ins[..done] { falls_in(earlier, stay, stays, as_of) }
+        or cancelled.has(stay.key())
+          == is_copy_of_cancelled_booking(stay, stays, check_ins[..done], as_of)
     }
 
     proof finds_every_copy(sorted, stays, check_in, as_of)
     if check_in.date.day_number() <= as_of and latest_stay(sorted, check_in) is some(at) {
-      visited.add((sorted[at].program, sorted[at].move_in.day_number()))
+      _ = cancelled.swap_remove(sorted[at].key())
     }
   }
 
-  stays.filter(stay => {
-    key = (stay.program, stay.move_in.day_number())
-    left_on(stay, as_of) is not none or not cancelled.has(key) or visited.has(key)
-  })
+  cancelled
+}
+
+fn keys_where(stays: [Stay], is_wanted: pure fn(Stay) -> Bool) -> Set<StayKey> {
+  claim every key: StayKey {
+    result.has(key) == any stay in stays { is_wanted(stay) and stay.key() == key }
+  }
+
+  var keys = Set<StayKey>()
+  for stay in stays {
+    if is_wanted(stay) { keys.add(stay.key()) }
+  }
+
+  keys
 }
 
 // Works out what one person's records confirm, from those that are dated `as_of` or earlier.
@@ -156,7 +149,7 @@ pub fn confirm(listed: [Stay], check_ins: [CheckIn], gaps: GapRules, as_of: Day)
     result.unmatched == check_ins.filter(check_in => is_unmatched(check_in, current, as_of))
   }
 
-  stays = without_called_off(without_open_copies(listed, as_of), check_ins, as_of)
+  stays = without_open_copies(listed, check_ins, as_of)
   sorted = in_sequence(stays, as_of)
   unmatched = find_unmatched(sorted, check_ins, as_of)
   proof same_stays_match(sorted, stays, check_ins, as_of)
@@ -204,12 +197,9 @@ pub fn confirm(listed: [Stay], check_ins: [CheckIn], gaps: GapRules, as_of: Day)
 
 // The stays that count, in order of program and move-in.
 fn in_sequence(stays: [Stay], as_of: Day) -> List<Stay> {
-  proved require every stay in stays { not is_open_copy(stay, stays, as_of) }
   claim is_sequence_of(result, stays, as_of)
 
-  stays
-    .filter(stay => counts_as_stay(stay, as_of))
-    .sorted_by(stay => (stay.program[..], stay.move_in.day_number()))
+  stays.filter(stay => counts_as_stay(stay, as_of)).sorted_by(stay => stay.key())
 }
 
 // A move-out after `as_of` is only a plan, so the stay is still open.
@@ -237,7 +227,7 @@ fn without_check_ins(stay: Stay, gaps: GapRules, as_of: Day) -> Stretch {
 }
 
 fn find_unmatched(sorted: [Stay], check_ins: [CheckIn], as_of: Day) -> List<CheckIn> {
-  proved require is_sequence_of(sorted, sorted, as_of)
+  proved require is_sequence_of(sorted, sorted, as_of), has_no_copy_of_closed_stay(sorted, as_of)
   claim result == check_ins.filter(check_in => is_unmatched(check_in, sorted, as_of))
 
   move_outs = last_move_outs(sorted, as_of)
@@ -291,10 +281,7 @@ fn last_move_outs(sorted: [Stay], as_of: Day) -> List<Int> {
 // extend, so an older stay that nobody closed isn't revived. `sorted` is from `in_sequence`.
 fn latest_stay(sorted: [Stay], check_in: CheckIn) -> Size? {
   day = check_in.date.day_number()
-  after = sorted.partition_point(stay => {
-    (stay.program[..], stay.move_in.day_number()) <= (check_in.program[..], day)
-  })
-
+  after = sorted.partition_point(stay => stay.key() <= (check_in.program[..], day))
   if after == 0 or sorted[after - 1].program != check_in.program { return none }
   after - 1
 }

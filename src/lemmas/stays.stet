@@ -7,8 +7,14 @@ spec fn is_sequence_of(sorted: [Stay], stays: [Stay], as_of: Day) -> Bool {
     and (every stay in stays {
       if is_counted(stay, as_of) { sorted.has(stay) }
     })
-    and (every stay in stays { not is_open_copy(stay, stays, as_of) })
     and are_in_sequence(sorted)
+}
+
+// So rows with the same key are all open or all closed, and `latest_stay` may find any of them.
+spec fn has_no_copy_of_closed_stay(stays: [Stay], as_of: Day) -> Bool {
+  every stay in stays {
+    is_closed(stay, as_of) or not is_copy_of_closed_stay(stay, stays, as_of)
+  }
 }
 
 spec fn are_in_sequence(sorted: [Stay]) -> Bool {
@@ -45,6 +51,7 @@ spec fn ends_on(stay: Stay, day: Int, as_of: Day) -> Bool {
 // The binary search finds an open stay that the check-in falls in, if there is one.
 proof fn finds_its_stay(sorted: [Stay], stays: [Stay], check_in: CheckIn, as_of: Day) {
   require is_sequence_of(sorted, stays, as_of), check_in.date.day_number() <= as_of
+  require has_no_copy_of_closed_stay(stays, as_of)
   claim if latest_stay(sorted, check_in) is some(at) { at < sorted.size }
   claim if latest_stay(sorted, check_in) is some(at) and not is_closed(sorted[at], as_of) {
     falls_in(check_in, sorted[at], stays, as_of)
@@ -55,7 +62,7 @@ proof fn finds_its_stay(sorted: [Stay], stays: [Stay], check_in: CheckIn, as_of:
   }
 }
 
-// The open stays that it falls in are those with that one's program and move-in.
+// The open stays that it falls in are those with the key of the stay that the search finds.
 proof fn finds_every_copy(sorted: [Stay], stays: [Stay], check_in: CheckIn, as_of: Day) {
   require is_sequence_of(sorted, stays, as_of)
   claim every stay in stays {
@@ -63,11 +70,8 @@ proof fn finds_every_copy(sorted: [Stay], stays: [Stay], check_in: CheckIn, as_o
       or falls_in(check_in, stay, stays, as_of)
         == (check_in.date.day_number() <= as_of
           and latest_stay(sorted, check_in) is some(at)
-          and sorted[at].program == stay.program
-          and sorted[at].move_in.day_number() == stay.move_in.day_number())
+          and sorted[at].key() == stay.key())
   }
-
-  if check_in.date.day_number() <= as_of { finds_its_stay(sorted, stays, check_in, as_of) }
 }
 
 // One move-out tells whether it falls in any closed stay.
@@ -95,6 +99,7 @@ proof fn no_stay_is_cut_short(
   as_of: Day,
 ) {
   require is_sequence_of(sorted, stays, as_of), stretches.size == sorted.size
+  require has_no_copy_of_closed_stay(stays, as_of)
   require every i, stretch in stretches {
     is_backed(stretch, sorted[i], stays, check_ins, gaps, as_of)
   }
@@ -143,6 +148,7 @@ proof fn copies_share_check_ins(
   as_of: Day,
 ) {
   require is_sequence_of(sorted, stays, as_of), stays.has(stay), not is_closed(stay, as_of)
+  require has_no_copy_of_closed_stay(stays, as_of)
   require falls_in(one, stay, stays, as_of), falls_in(other, stay, stays, as_of)
   claim latest_stay(sorted, one) is some(at)
     and at < sorted.size
