@@ -96,8 +96,8 @@ fn closed_keys(stays: [Stay], as_of: Day) -> Set<StayKey> {
   keys_where(stays, stay => counts_as_stay(stay, as_of) and left_on(stay, as_of) is not none)
 }
 
-// Leaves out a cancelled booking if a check-in falls in its open copy, since that was then a new
-// booking on the same day.
+// The keys of the bookings that stayed cancelled. If a check-in falls in an open stay with that
+// key, the stay was booked again for the same day.
 fn cancelled_keys(stays: [Stay], check_ins: [CheckIn], as_of: Day) -> Set<StayKey> {
   claim every stay in stays {
     is_closed(stay, as_of)
@@ -153,46 +153,42 @@ pub fn confirm(listed: [Stay], check_ins: [CheckIn], gaps: GapRules, as_of: Day)
   sorted = in_sequence(stays, as_of)
   unmatched = find_unmatched(sorted, check_ins, as_of)
   proof same_stays_match(sorted, stays, check_ins, as_of)
-  last_unmatched = last_in_each_program(unmatched)
-  var stretches = List<Stretch>()
-  for at, stay in sorted {
-    invariant stretches.size == at
-    invariant every i, made in stretches {
-      is_backed(made, sorted[i], stays, check_ins, gaps, as_of)
-    }
 
-    var stretch = without_check_ins(stay, gaps, as_of)
-    if stretch.is_open and last_unmatched.get(stay.program) is some(day) and day >= stretch.from {
-      stretch.last_unmatched = day
-    }
+  var stretches = sorted.map(stay => without_check_ins(stay, gaps, as_of))
+  record_contact(edit stretches, unmatched)
+  extend_open_stays(edit stretches, sorted, check_ins, as_of)
+  proof found_check_ins_fall_in(sorted, stays, check_ins, as_of)
+  proof no_stay_is_cut_short(stretches, sorted, stays, check_ins, gaps, as_of)
+  Confirmed { stretches, unmatched }
+}
 
-    stretches.push(stretch)
+// An unmatched check-in is still contact for each open stay that had begun in its program.
+fn record_contact(edit stretches: [Stretch], unmatched: [CheckIn]) {
+  claim every i, stretch in stretches { has_gained_contact(stretch, (old stretches)[i], unmatched) }
+
+  last_days = last_in_each_program(unmatched)
+  for edit stretch in stretches {
+    if not stretch.is_open { continue }
+
+    day = last_days.get(stretch.program.value) else continue
+    if day >= stretch.from { stretch.last_unmatched = day }
   }
+}
+
+// Extends each open stay to the last check-in that falls in it. `stretches[i]` is the stretch of
+// `sorted[i]`.
+fn extend_open_stays(edit stretches: [Stretch], sorted: [Stay], check_ins: [CheckIn], as_of: Day) {
+  proved require stretches.size == sorted.size
+  claim are_extended(stretches, old stretches, sorted, check_ins, as_of)
 
   for done, check_in in check_ins {
-    invariant stretches.size == sorted.size
-    invariant every i, stretch in stretches {
-      is_backed(stretch, sorted[i], stays, check_ins, gaps, as_of)
-    }
-
-    invariant every earlier in check_ins[..done] {
-      if earlier.date.day_number() <= as_of and latest_stay(sorted, earlier) is some(i) {
-        i < stretches.size
-          and (not stretches[i].is_open or earlier.date.day_number() <= stretches[i].until)
-      }
-    }
+    invariant are_extended(stretches, old stretches, sorted, check_ins[..done], as_of)
 
     day = check_in.date.day_number()
-    if day > as_of { continue }
-
-    proof finds_its_stay(sorted, stays, check_in, as_of)
-    if latest_stay(sorted, check_in) is some(at) and stretches[at].is_open {
+    if day <= as_of and latest_stay(sorted, check_in) is some(at) and stretches[at].is_open {
       stretches[at].until = max(stretches[at].until, day)
     }
   }
-
-  proof no_stay_is_cut_short(stretches, sorted, stays, check_ins, gaps, as_of)
-  Confirmed { stretches, unmatched }
 }
 
 // The stays that count, in order of program and move-in.

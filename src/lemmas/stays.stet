@@ -90,6 +90,18 @@ proof fn finds_closed_stays(
     }
 }
 
+// An open stay is only extended by check-ins that fall in it.
+proof fn found_check_ins_fall_in(sorted: [Stay], stays: [Stay], check_ins: [CheckIn], as_of: Day) {
+  require is_sequence_of(sorted, stays, as_of)
+  claim every at, stay in sorted {
+    every check_in in check_ins {
+      if not is_closed(stay, as_of) and is_found_at(check_in, at, sorted, as_of) {
+        falls_in(check_in, stay, stays, as_of)
+      }
+    }
+  }
+}
+
 proof fn no_stay_is_cut_short(
   stretches: [Stretch],
   sorted: [Stay],
@@ -178,4 +190,52 @@ spec fn is_last_of(last: Day?, program: Str, check_ins: [CheckIn]) -> Bool {
     and (last is none or any check_in in check_ins {
       check_in.program == program and last == check_in.date.day_number()
     })
+}
+
+// All that has changed is that an open stretch has its program's last check-in since it began.
+spec fn has_gained_contact(now: Stretch, was: Stretch, unmatched: [CheckIn]) -> Bool {
+  now == Stretch { ..was, last_unmatched: now.last_unmatched }
+    and (every check_in in unmatched {
+      if is_contact_for(check_in, was) {
+        now.last_unmatched is some(day) and check_in.date.day_number() <= day
+      }
+    })
+    and (now.last_unmatched == was.last_unmatched or any check_in in unmatched {
+      is_contact_for(check_in, was) and now.last_unmatched == check_in.date.day_number()
+    })
+}
+
+spec fn is_contact_for(check_in: CheckIn, stretch: Stretch) -> Bool {
+  stretch.is_open
+    and check_in.program == stretch.program.value
+    and check_in.date.day_number() >= stretch.from
+}
+
+// All that has changed is that each open stretch runs to the last check-in that's found for it.
+spec fn are_extended(
+  now: [Stretch],
+  was: [Stretch],
+  sorted: [Stay],
+  check_ins: [CheckIn],
+  as_of: Day,
+) -> Bool {
+  now.size == was.size and every i, stretch in now {
+    was[i].until <= stretch.until
+      and stretch == Stretch { ..was[i], until: stretch.until }
+      and (every check_in in check_ins {
+        if stretch.is_open and is_found_at(check_in, i, sorted, as_of) {
+          check_in.date.day_number() <= stretch.until
+        }
+      })
+      and (stretch.until == was[i].until
+        or (stretch.is_open and any check_in in check_ins {
+          is_found_at(check_in, i, sorted, as_of) and check_in.date.day_number() == stretch.until
+        }))
+  }
+}
+
+spec fn is_found_at(check_in: CheckIn, at: Int, sorted: [Stay], as_of: Day) -> Bool {
+  check_in.date.day_number() <= as_of
+    and latest_stay(sorted, check_in) is some(found)
+    and found == at
 }
