@@ -20,23 +20,11 @@ pub fn definitions(text: Str) -> Definitions fails json.Error {
 // Every column has to be there, even if it's empty. Otherwise a misspelled header would leave every
 // stay open, or every eviction bridged.
 pub fn stays(text: Str) -> List<Stay> fails csv.ParseError | csv.RecordError {
-  var rows = records<Stay>(text)
-  for edit row in rows {
-    row.person = trimmed(row.person)
-    row.program = trimmed(row.program)
-  }
-
-  rows
+  records<Stay>(text, (edit stay) => trim_ids(edit stay.person, edit stay.program))
 }
 
 pub fn check_ins(text: Str) -> List<CheckIn> fails csv.ParseError | csv.RecordError {
-  var rows = records<CheckIn>(text)
-  for edit row in rows {
-    row.person = trimmed(row.person)
-    row.program = trimmed(row.program)
-  }
-
-  rows
+  records<CheckIn>(text, (edit check_in) => trim_ids(edit check_in.person, edit check_in.program))
 }
 
 // Reads what `output.publications` wrote. It takes bytes, since a damaged file may not be text.
@@ -46,7 +34,7 @@ pub fn publications(file: [u8]) -> Publications fails DamagedFile | json.Error {
 
 // Extra columns may repeat a name, hold a note of any length, or fill a row that's otherwise blank.
 // `csv.decode_with` would refuse the last, so this reads the rows one at a time.
-fn records<T: csv.Csv + Owned>(text: Str) -> List<T> {
+fn records<T: csv.Csv + Owned>(text: Str, tidy: fn(edit T)) -> List<T> {
   trimming = csv.RecordOptions { trim_cells: true }
   options = csv.Options {
     header_rules: csv.HeaderRules { duplicate_names: :first },
@@ -63,7 +51,9 @@ fn records<T: csv.Csv + Owned>(text: Str) -> List<T> {
   var rows = List<T>()
   while at < text.size {
     if read_line(edit reader, text, edit at) and columns.any(column => reader.row[column] != "") {
-      rows.push(reader.decode<T>(trimming))
+      var row = reader.decode<T>(trimming)
+      tidy(edit row)
+      rows.push(row)
     }
   }
 
@@ -93,4 +83,9 @@ fn needed_columns<T: csv.Csv>(reader: csv.LineReader) -> List<Size> {
 }
 
 // A stray space mustn't make one person into two, and `trim_cells` only knows the ASCII ones.
+fn trim_ids(edit person: Id, edit program: Id) {
+  person = trimmed(person)
+  program = trimmed(program)
+}
+
 fn trimmed(id: Id) -> Id { unicode.trim_where(id, char => "{char}".is_blank()) }
