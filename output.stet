@@ -1,13 +1,15 @@
 // Writes a ledger's answers as text.
 pub module
 
-import csv
 import json
 import time { Date }
 import unicode
 import ./src/calendar
 import ./src/checksum
-import ./housed { Figures, Ledger, NetChange, Period, Publications, PublishedYear, Tally }
+import ./src/sheets { Sheet }
+import ./housed {
+  Correction, Figures, Ledger, NetChange, Period, Publications, PublishedYear, Tally,
+}
 
 const nights_headings: List<Text> = [
   "People housed", "Nights housed", "Nights bridged", "Nights unconfirmed",
@@ -36,7 +38,7 @@ pub fn report(ledger: Ledger) -> Text {
 // Every spell, cut at the years' boundaries, as CSV.
 pub fn spells(ledger: Ledger) -> Text {
   var sheet =
-    new_sheet(["person", "year", "spell_start", "from", "until", "nights_housed", "nights_bridged"])
+    Sheet(["person", "year", "spell_start", "from", "until", "nights_housed", "nights_bridged"])
   for row in ledger.spell_parts() {
     sheet.write_row([
       row.person,
@@ -49,14 +51,13 @@ pub fn spells(ledger: Ledger) -> Text {
     ])
   }
 
-  sheet.take_text()
+  sheet.into_text()
 }
 
 // Every outcome that the report counts, as CSV.
 pub fn outcomes(ledger: Ledger) -> Text {
-  var sheet = new_sheet([
-    "person", "year", "months", "outcome", "spell_start", "milestone_date", "last_evidence",
-  ])
+  var sheet =
+    Sheet(["person", "year", "months", "outcome", "spell_start", "milestone_date", "last_evidence"])
   for row in ledger.findings() {
     milestone_date = row.milestone_date?.text() else ""
     sheet.write_row([
@@ -70,67 +71,56 @@ pub fn outcomes(ledger: Ledger) -> Text {
     ])
   }
 
-  sheet.take_text()
+  sheet.into_text()
 }
 
 // The check-ins that fell in no stay, as CSV.
 pub fn unmatched(ledger: Ledger) -> Text {
-  var sheet = new_sheet(["person", "program", "date"])
+  var sheet = Sheet(["person", "program", "date"])
   for row in ledger.unmatched_check_ins() {
     sheet.write_row([row.person, row.program, "{row.date}"])
   }
 
-  sheet.take_text()
+  sheet.into_text()
 }
 
 // Every correction to a published year, as CSV.
 pub fn corrections(ledger: Ledger) -> Text {
-  var text = sheet_row(["person", "year", "reported_in", "figure", "was", "now"])
-  for row in ledger.corrections() {
-    cells = [
-      row.person,
-      row.year,
-      report_name(row.reported_in),
-      "{row.figure}",
-      "{row.was}",
-      "{row.now}",
-    ]
-
-    // The writer for spreadsheets would quote the whole row for the sake of "(new)". So it's only
-    // given a new correction if it has something to escape or quote in the person or the year.
-    if row.reported_in is none and sheet_row(cells[..2]) == "{row.person},{row.year}\n" {
-      csv.add_exact_row(edit text, cells, ',', line_ending: :lf)
-    } else {
-      text.add(sheet_row(cells))
-    }
-  }
-
-  text
+  var sheet = Sheet(["person", "year", "reported_in", "figure", "was", "now"])
+  for row in ledger.corrections() { write_correction(edit sheet, row) }
+  sheet.into_text()
 }
 
 // The nights housed, split between the programs, as CSV.
 pub fn programs(ledger: Ledger) -> Text {
-  var sheet = new_sheet(["year", "program", "people_housed", "nights_housed"])
+  var sheet = Sheet(["year", "program", "people_housed", "nights_housed"])
   for row in ledger.program_figures() {
     sheet.write_row([title(row.period), row.program, "{row.people_housed}", "{row.nights_housed}"])
   }
 
-  sheet.take_text()
+  sheet.into_text()
 }
 
 // A publication file: a line of JSON, and then a line with its checksum.
 pub fn publications(published: Publications) -> Text { checksum.added_to(json.encode(published)) }
 
-// An auditor will open these in a spreadsheet, which mustn't run an id as a formula.
-fn new_sheet(header: [Text]) -> csv.Writer {
-  var sheet = csv.Writer.for_people(',', line_ending: :lf)
-  sheet.write_row(header)
-  sheet
-}
+fn write_correction(edit sheet: Sheet, row: Correction) {
+  cells = [
+    row.person,
+    row.year,
+    report_name(row.reported_in),
+    "{row.figure}",
+    "{row.was}",
+    "{row.now}",
+  ]
 
-fn sheet_row(cells: [Text]) -> Text {
-  var sheet = new_sheet(cells)
-  sheet.take_text()
+  // `write_row` would quote the whole row for the sake of "(new)", which is harmless. Of a new
+  // correction's cells, only the person and the year can hold anything that isn't.
+  if row.reported_in is none and sheets.are_plain(cells[..2]) {
+    sheet.write_plain_row(cells)
+  } else {
+    sheet.write_row(cells)
+  }
 }
 
 // These are laid out as a table so that a control character in a name is replaced, as it is below.
