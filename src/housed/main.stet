@@ -30,43 +30,49 @@ Options is cli.Cli {
   published as "--published FILE"
 }
 
-data BadFile { name: Text, problems: List<Text> }
+// Wrong input, which exits with 1. Each problem is a line of the message.
+data Refusal { problems: List<Text> }
 
-fn parse_file<T: Owned, E: Shown>(file: cli.File, parse: fn(Str) -> T fails E) -> T {
-  text = io.read_text(file.path())
-  parse(text) catch e { fail BadFile { name: file.text(), problems: ["{e}"] } }
+fn blame(file: cli.File, problems: [Text]) -> Refusal {
+  Refusal { problems: problems.map(problem => "{file.text()}: {problem}") }
+}
+
+fn parse_file<Contents: Owned, T: Owned, E: Shown>(
+  file: cli.File,
+  read_file: fn(Path) -> Contents fails io.Error,
+  parse: fn(Contents) -> T fails E,
+) -> T {
+  contents = read_file(file.path())
+  parse(contents) catch e { fail blame(file, ["{e}"]) }
 }
 
 fn load(options: Options) -> Ledger {
-  definitions = parse_file(options.definitions, input.definitions)
-  stays = parse_file(options.stays, input.stays)
-  check_ins = parse_file(options.check_ins, input.check_ins)
+  definitions = parse_file(options.definitions, io.read_text, input.definitions)
+  stays = parse_file(options.stays, io.read_text, input.stays)
+  check_ins = parse_file(options.check_ins, io.read_text, input.check_ins)
   Ledger(definitions, stays, check_ins, options.as_of) catch e {
-    file = if e is housed.BadYears(_) { options.definitions.text() } else { options.stays.text() }
-    problems: List<Text> = match e {
-      housed.ClashingStays(found) => found.clashes.map(clash => "{clash}")
-      else => ["{e}"]
+    fail match e {
+      housed.BadYears(problem) => blame(options.definitions, ["{problem}"])
+      housed.UnknownReason(problem) => blame(options.stays, ["{problem}"])
+      housed.ClashingStays(found) => blame(options.stays, found.clashes.map(clash => "{clash}"))
     }
-
-    fail BadFile { name: file, problems }
   }
 }
 
 fn with_published(take ledger: Ledger, options: Options) -> Ledger {
   file = options.published else return ledger
-  contents = io.read(file.path())
-  published = input.publications(contents) catch e {
-    fail BadFile { name: file.text(), problems: ["{e}"] }
-  }
-
+  published = parse_file(file, io.read, contents => input.publications(contents))
   ledger.with_published(published) catch e {
-    name = if e is :earlier_cutoff(_) { file.text() } else { options.definitions.text() }
-    fail BadFile { name, problems: ["{e}"] }
+    fail blame(if e is :earlier_cutoff(_) { file } else { options.definitions }, ["{e}"])
   }
 }
 
-fn answer(ledger: Ledger, options: Options) -> Text fails housed.CannotPublish {
-  if options.publish is some(year) { return output.publications(ledger.publish(year)) }
+fn answer(options: Options) -> Text fails Refusal | io.Error {
+  ledger = with_published(load(options), options)
+  if options.publish is some(year) {
+    published = ledger.publish(year) catch e { fail Refusal { problems: ["{e}"] } }
+    return output.publications(published)
+  }
 
   match options.show else :report {
     :report => output.report(ledger)
@@ -80,21 +86,14 @@ fn answer(ledger: Ledger, options: Options) -> Text fails housed.CannotPublish {
 
 fn main() -> u8 {
   options = cli.read<Options>("housed", reject_repeats: true) catch e { return cli.report(e) }
-  ledger = with_published(load(options), options) catch e {
+  text = answer(options) catch e {
     return match e {
-      BadFile(bad) => {
-        for problem in bad.problems {
-          Log.line("housed: {system.unquoted_line("{bad.name}: {problem}")}")
-        }
-
+      Refusal(refusal) => {
+        for problem in refusal.problems { Log.line("housed: {system.unquoted_line(problem)}") }
         1
       }
       io.Error(unread) => io.report(2, "housed: {unread}")
     }
-  }
-
-  text = answer(ledger, options) catch e {
-    return io.report(1, "housed: {system.unquoted_line("{e}")}")
   }
 
   io.write_stdout(text) catch e { return io.report(3, "housed: output was lost: {e}") }
