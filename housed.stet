@@ -39,7 +39,7 @@ pub type UnknownReason = stays.UnknownReason
 pub data Definitions {
   years: List<Year>,
   gaps: GapRules,
-  lost_after_days: Count,  // An open stay with no evidence for longer than this is out of contact.
+  lost_after_days: Count,  // The most days that a spell with an open stay may go without contact.
   milestone_months: List<Months> = [6],
 }
 
@@ -254,8 +254,7 @@ fn Ledger.figures(self, period: Period) -> Figures {
 }
 
 fn Ledger.tally(self, period: Period, months: Months) -> Tally {
-  // Nobody is counted under two outcomes.
-  claim result.total() <= @people.size
+  // Each person is counted under the one outcome that the period reports for them, if any.
   claim result.months == months and is_tally_of(result, @people, period, @cutoff)
 
   var tally = Tally { months, reached: 0, fell_short: 0, lost_contact: 0, too_recent: 0 }

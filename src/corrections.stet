@@ -45,8 +45,16 @@ pub data Correction {
 // Every correction, in order of `reported_in` with the new ones last, and then of year, person and
 // figure.
 pub fn Ledger.corrections(self) -> List<Correction> {
-  // Those that have been published never change.
-  claim result == @published_corrections() + @new_corrections()
+  // The published ones come first. That `published_corrections` finds them all is only tested.
+  spec earlier = @published_corrections()
+  claim earlier.size <= result.size and result[..earlier.size] == earlier
+
+  // Each of the rest is a real change, and is listed once.
+  claim every correction in result[earlier.size..] {
+    any publication in @publications { @is_due(correction, publication, earlier) }
+  }
+
+  claim has_no_repeats(result[earlier.size..])
 
   // Once they've all been made, each person's figures are what they'd be with no publication file.
   claim every publication in @publications { @is_up_to_date(publication, result) }

@@ -9,7 +9,8 @@ pub type Months = Int where it >= 1
 // Only `fell_short` is a failure. The last two are unfinished, and newer records may settle them.
 pub type Outcome = reached | fell_short | lost_contact | too_recent
 
-// When the judging is done, and how long an open stay may go without evidence before it's lost.
+// When the judging is done, and how long a spell with an open stay may go without contact before
+// it's lost. Contact is evidence, or an unmatched check-in in an open stay's program.
 pub data Cutoff { as_of: Day, lost_after_days: Count }
 
 // How the spell at index `spell` fared. `day` chooses the year that reports it: it's the
