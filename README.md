@@ -275,8 +275,8 @@ that it's never reported a second time.
 
 The proofs are about one run, and take the records and their ids as true. They don't show that a
 call never panics, and a claim needn't stay in its year when newer records arrive. They judge the code by
-the definitions in src/evidence.stet, src/figures.stet, src/published_figures.stet and the other `spec fn`s.
-src/audit.stet checks the nights housed, their programs, the milestones reached, the cancelled bookings and
+the definitions in src/specs/evidence.stet, src/specs/report.stet, src/specs/publications.stet and the other `spec fn`s.
+src/specs/audit.stet checks the nights housed, their programs, the milestones reached, the cancelled bookings and
 the unmatched check-ins against the bare records.
 
 Only tested, by examples and against a model that walks the calendar a day at a time, with drawn

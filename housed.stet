@@ -1,24 +1,19 @@
 // The library: make a Ledger from the charity's definitions and records, and ask it for a report.
 pub module
 
-part src/corrections
-part src/figures
-part src/lemmas/totals
-part src/mismatches, src/net_changes
-part src/programs
-part src/published_figures, src/publishing
-part src/standings
-part src/trail
+part src/corrections, src/mismatches, src/net_changes, src/publishing, src/standings
+part src/programs, src/trail
+part src/lemmas/totals, src/specs/publications, src/specs/report
 
 import json { Json }
 import time { Date }
 import ./src/calendar { Day, are_valid, earliest_day, has_just, is_calendar, latest_day, start_of }
 import ./src/clashes
 import ./src/credits { credited_between }
-import ./src/evidence { check_ins_of, has_clash, has_unknown_reason, stays_of }
 import ./src/history { History }
 import ./src/milestones { Cutoff, reaches, reported_in }
 import ./src/nights { housed_between }
+import ./src/specs/evidence { check_ins_of, has_clash, has_unknown_reason, stays_of }
 import ./src/spells { Spell }
 import ./src/stays
 
@@ -228,7 +223,7 @@ fn Ledger.restated_report(self) -> List<Figures> {
     result.sum(row => reached_in(row, at)) == people_reaching(@people, months)
   }
 
-  rows = @periods.map(period => @figures(period))
+  rows = @periods.map(period => @report_row(period))
   proof @rows_add_up(rows)
   worth_showing(rows)
 }
@@ -240,7 +235,7 @@ pub fn Ledger.unmatched_check_ins(self) -> List<CheckIn> {
   )
 }
 
-fn Ledger.figures(self, period: Period) -> Figures {
+fn Ledger.report_row(self, period: Period) -> Figures {
   claim result.period == period and @is_right(result)
 
   Figures {

@@ -21,10 +21,10 @@ const milestone_headings: List<Text> = [
 
 // The report, as two tables for people to read, and two more if a published year has corrections.
 pub fn report(ledger: Ledger) -> Text {
-  all_figures = ledger.report()
+  report_rows = ledger.report()
   published = ledger.published_years()
   var text = "As of {ledger.as_of()}\n{published_lines(published)}\n"
-  text.add("{nights_table(all_figures)}\n{milestones_table(all_figures)}")
+  text.add("{nights_table(report_rows)}\n{milestones_table(report_rows)}")
   if not published.is_empty() { text.add("\n{corrections_section(ledger.net_changes())}") }
 
   unused = ledger.unmatched_check_ins().size
@@ -129,8 +129,8 @@ fn published_lines(published: [PublishedYear]) -> Text {
   unicode.format_table(lines, [:left])
 }
 
-fn nights_table(all_figures: [Figures]) -> Text {
-  rows = all_figures.map(figures => {
+fn nights_table(report_rows: [Figures]) -> Text {
+  rows = report_rows.map(figures => {
     counts = [
       figures.people_housed,
       figures.nights_housed,
@@ -143,8 +143,8 @@ fn nights_table(all_figures: [Figures]) -> Text {
   lay_out(["Year"], nights_headings, rows)
 }
 
-fn milestones_table(all_figures: [Figures]) -> Text {
-  rows = all_figures.flat_map(figures => figures.milestones.map(tally => {
+fn milestones_table(report_rows: [Figures]) -> Text {
+  rows = report_rows.flat_map(figures => figures.milestones.map(tally => {
     [title(figures.period), tally.months.with_commas()]
       + outcome_counts(tally).map(count => count.with_commas())
   }))

@@ -3,7 +3,7 @@ part lemmas/clashes
 
 import time { Date }
 import ./calendar { Day }
-import ./evidence { has_clash }
+import ./specs/evidence { has_clash }
 import ./stays { Stay, counts_as_stay, left_on }
 
 // One stay, and each of its move-outs up to the cut-off, earliest first.

@@ -109,7 +109,7 @@ fn Ledger.new_corrections_to(
   everyone = sorted_without_repeats(
     publication.people.keys() + corrected.keys().map(key => key.0) + restated.keys()
   )
-  figures = @all_figures()
+  kinds = @figure_kinds()
   var found = List<Correction>()
   for at, person in everyone {
     invariant every correction in found {
@@ -119,7 +119,7 @@ fn Ledger.new_corrections_to(
     invariant every done in everyone[..at] { @misses_none_of(done, found, publication, earlier) }
     invariant has_no_repeats(found)
 
-    found.append(figures.filter_map(figure => {
+    found.append(kinds.filter_map(figure => {
       was = corrected.get((person, figure)) else value_in(publication.people, person, figure)
       now = value_in(restated, person, figure)
       if was == now { return none }
@@ -160,7 +160,8 @@ fn latest_values(corrections: [Correction], year: Str) -> Map<(Text, Figure), Va
   values
 }
 
-fn Ledger.all_figures(self) -> List<Figure> {
+// Each kind of figure that can be corrected, in the order that corrections are listed.
+fn Ledger.figure_kinds(self) -> List<Figure> {
   claim every figure: Figure { result.has(figure) == @has_figure(figure) }
   claim every j in 0..result.size {
     every i in 0..j { result[i] != result[j] }

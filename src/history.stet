@@ -1,15 +1,15 @@
 // All that the records say about one person.
-part audit
+part specs/audit
 
 import time { Date }
 import ./calendar { Day, Period }
 import ./credits { is_credited }
-import ./evidence {
+import ./milestones { Cutoff, Months, reported_in }
+import ./nights { are_in_order, housed_between, is_housed }
+import ./specs/evidence {
   are_confirmed, current_stays, falls_in, has_cancelled_booking, has_clash, has_unknown_reason,
   is_backed, is_closed, is_counted, is_same_stay, is_unmatched,
 }
-import ./milestones { Cutoff, Months, reported_in }
-import ./nights { are_in_order, housed_between, is_housed }
 import ./spells { Spell, are_parted }
 import ./stays { CheckIn, GapRules, Stay, Stretch }
 

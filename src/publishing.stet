@@ -74,7 +74,7 @@ pub fn Ledger.publish(self, year: Str) -> Publications fails CannotPublish {
     year,
     as_of: @as_of(),
     rules: @rules(),
-    figures: @figures(period),
+    figures: @report_row(period),
     people: @standings(period),
     corrections: @new_corrections().map(new => Correction { ..new, reported_in: year }),
   }

@@ -75,7 +75,7 @@ fn Standing.value(self, figure: Figure) -> Value {
     :nights_housed => :nights(@nights_housed)
     :nights_bridged => :nights(@nights_bridged)
     :nights_unconfirmed => :nights(@nights_unconfirmed)
-    :milestone(months) => :outcome(@finding(months)?.1)
+    :milestone(months) => :outcome(@outcome(months))
   }
 }
 
@@ -116,11 +116,16 @@ fn Finding.cells(self) -> FindingCells {
 fn Publication.findings(self, months: Months) -> List<Finding> {
   period = @figures.period
   @people.filter_map((person, standing) => {
-    (_, outcome, spell_start, milestone_date, last_evidence) = try standing.finding(months)
+    (_, outcome, spell_start, milestone_date, last_evidence) = try standing.finding_cells(months)
     Finding { person, period, months, outcome, spell_start, milestone_date, last_evidence }
   })
 }
 
-fn Standing.finding(self, months: Months) -> FindingCells? {
-  @outcomes.first_where(cells => cells.0 == months)
+fn Standing.outcome(self, months: Months) -> Outcome? {
+  (_, outcome, _, _, _) = try @finding_cells(months)
+  outcome
+}
+
+fn Standing.finding_cells(self, months: Months) -> FindingCells? {
+  @outcomes.first_where(((milestone, _, _, _, _)) => milestone == months)
 }

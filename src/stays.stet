@@ -5,7 +5,7 @@ import csv { Csv }
 import json { Json }
 import time { Date }
 import ./calendar { Day, earliest_day }
-import ./evidence {
+import ./specs/evidence {
   are_confirmed, current_stays, falls_in, has_cancelled_booking, has_unknown_reason, is_all_of,
   is_backed, is_closed, is_copy_of_cancelled_booking, is_copy_of_closed_stay, is_counted,
   is_stretch_of, is_unmatched,

@@ -1,7 +1,7 @@
 // What the records mean, for claims to use. None of it is run. It mustn't call the code in
 // stays.stet that it judges, or one slip would change both.
-import ./calendar { Day }
-import ./stays { CheckIn, GapRules, Stay, Stretch }
+import ../calendar { Day }
+import ../stays { CheckIn, GapRules, Stay, Stretch }
 
 pub spec fn stays_of(person: Str, stays: [Stay]) -> [Stay] {
   stays.filter(stay => stay.person == person)
