@@ -30,11 +30,11 @@ Options is cli.Cli {
   published as "--published FILE"
 }
 
-// Wrong input, which exits with 1. Each problem is a line of the message.
-data Refusal { problems: List<Text> }
+// Wrong input, which exits with 1. Each problem has a line of the message, after the prefix.
+data Refusal { prefix: Text = "", problems: List<Text> }
 
-fn blame(file: cli.File, problems: [Text]) -> Refusal {
-  Refusal { problems: problems.map(problem => "{file.text()}: {problem}") }
+fn blame(file: cli.File, take problems: List<Text>) -> Refusal {
+  Refusal { prefix: "{file.text()}: ", problems }
 }
 
 fn parse_file<Contents: Owned, T: Owned, E: Shown>(
@@ -89,7 +89,10 @@ fn main() -> u8 {
   text = answer(options) catch e {
     return match e {
       Refusal(refusal) => {
-        for problem in refusal.problems { Log.line("housed: {system.unquoted_line(problem)}") }
+        for problem in refusal.problems {
+          Log.line("housed: {system.unquoted_line(refusal.prefix + problem)}")
+        }
+
         1
       }
       io.Error(unread) => io.report(2, "housed: {unread}")
