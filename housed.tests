@@ -116,7 +116,7 @@ test "records may run to both ends of the calendar" {
     == [(:reached, date("0000-07-01")), (:too_recent, none)]
 }
 
-// The rest of this file tests NOTES.md's rules for what the records can't settle.
+// The rest of this file tests the rules for what the records can't settle.
 
 fn outcomes_of(ledger: Ledger) -> List<Outcome> { ledger.findings().map(row => row.outcome) }
 
