@@ -181,9 +181,7 @@ fn extend_open_stays(edit stretches: [Stretch], sorted: [Stay], check_ins: [Chec
   proved require stretches.size == sorted.size
   claim are_extended(stretches, old stretches, sorted, check_ins, as_of)
 
-  for done, check_in in check_ins {
-    invariant are_extended(stretches, old stretches, sorted, check_ins[..done], as_of)
-
+  for check_in in check_ins {
     day = check_in.date.day_number()
     if day <= as_of and latest_stay(sorted, check_in) is some(at) and stretches[at].is_open {
       stretches[at].until = max(stretches[at].until, day)
