@@ -39,6 +39,7 @@ those rules hold net of corrections.
 ### Spells and outcomes
 - If several stays ended last together, the strictest sets the gap. After an open stay, the gap is
   `max_nights` from its last evidence.
+- If a month is too short for a milestone's day, its last day is used: August 31 gives February 28 or 29.
 - A bridged gap doesn't put a milestone's date back, so a spell with few nights can reach it. With gaps of
   60, four nights can reach six months.
 - A spell is also too recent while an earlier spell has an open stay that's still in contact, since its
